@@ -1,0 +1,68 @@
+// Reads between the rows of a table, along straight lines. Nothing here reads beyond a table's
+// ends.
+
+pub data Point { x: Int, y: Int }
+
+// Whether there's a line to read from, with each x larger than those before it.
+pub fn is_in_order(points: [Point]) -> Bool {
+  claim result
+    == (points.size >= 2 and every later in 0..points.size {
+      every earlier in 0..later { points[earlier].x < points[later].x }
+    })
+
+  for later in 0..points.size {
+    for earlier in 0..later {
+      if points[earlier].x >= points[later].x { return false }
+    }
+  }
+
+  points.size >= 2
+}
+
+pub fn never_falls(points: [Point]) -> Bool {
+  claim result == every later in 0..points.size {
+    every earlier in 0..later { points[earlier].y <= points[later].y }
+  }
+
+  for later in 0..points.size {
+    for earlier in 0..later {
+      if points[earlier].y > points[later].y { return false }
+    }
+  }
+
+  true
+}
+
+// The height of the line from `left` to `right` at `x`, rounded down.
+pub fn between(left: Point, right: Point, x: Int) -> Int {
+  require left.x < right.x and left.x <= x <= right.x
+  claim min(left.y, right.y) <= result <= max(left.y, right.y)
+  claim if x == left.x { result == left.y }
+  claim if x == right.x { result == right.y }
+
+  left.y + ((right.y - left.y) * (x - left.x)).floor_div(right.x - left.x)
+}
+
+// The position of the row that begins the stretch that `x` is in.
+fn row_before(points: [Point], x: Int) -> Size {
+  proved require points.size >= 2 and points[0].x <= x <= points[points.size - 1].x
+  claim result + 1 < points.size and points[result].x <= x <= points[result + 1].x
+  claim result == 0 or points[result].x < x
+
+  var row: Size = 0
+  while points[row + 1].x < x { row += 1 }
+  row
+}
+
+pub fn read(points: [Point], x: Int) -> Int {
+  proved require is_in_order(points) and points[0].x <= x <= points[points.size - 1].x
+
+  row = row_before(points, x)
+  between(points[row], points[row + 1], x)
+}
+
+pub proof fn reading_never_falls(points: [Point], low: Int, high: Int) {
+  require is_in_order(points) and never_falls(points)
+  require points[0].x <= low <= high <= points[points.size - 1].x
+  claim points[0].y <= read(points, low) <= read(points, high) <= points[points.size - 1].y
+}
