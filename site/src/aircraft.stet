@@ -1,0 +1,76 @@
+// An aircraft is a sheet that makes sense. Nothing is estimated from any other.
+import ./curve { Point }
+import ./sheet { Figure, RunwayRow, Sheet, heaviest }
+
+pub const coldest = -60
+pub const hottest = 60
+pub const thirstiest = 30_000
+
+// The ways in which a sheet's parts can be at odds.
+pub type Rule =
+  | weights_in_order
+  | burn_in_range
+  | burn_in_order
+  | burn_covers_weights
+  | runway_in_range
+  | runway_in_order
+  | runway_falls
+
+pub type Fault = out_of_range(Figure) | breaks(Rule)
+
+pub type Aircraft { pub readonly sheet: Sheet }
+  claim every figure: Figure { is_in_range(@sheet, figure) }
+  claim every rule: Rule { keeps(@sheet, rule) }
+
+pub fn Aircraft.of(sheet: Sheet) -> Aircraft? {
+  claim (result is none) == not faults(sheet).is_empty()
+  claim if result is some(aircraft) { aircraft.sheet == sheet }
+
+  if faults(sheet).is_empty() { Aircraft { sheet } } else { none }
+}
+
+pub fn faults(sheet: Sheet) -> List<Fault> {
+  claim result.is_empty()
+    == ((every figure: Figure { is_in_range(sheet, figure) })
+      and (every rule: Rule { keeps(sheet, rule) }))
+
+  figures = Figure.all.filter(figure => not is_in_range(sheet, figure))
+  rules = Rule.all.filter(rule => not keeps(sheet, rule))
+  figures.map(figure => Fault.out_of_range(figure)) + rules.map(rule => Fault.breaks(rule))
+}
+
+pub fn is_in_range(sheet: Sheet, figure: Figure) -> Bool {
+  figure.least <= sheet.get(figure) <= figure.most
+}
+
+pub fn keeps(sheet: Sheet, rule: Rule) -> Bool {
+  (burn, runway) = (sheet.burn, sheet.runway)
+  match rule {
+    :weights_in_order => sheet.empty < sheet.max_zero_fuel <= sheet.max_landing <= sheet.max_takeoff
+    :burn_in_range => burn.all(row => 0 <= row.x <= heaviest and 1 <= row.y <= thirstiest)
+    :burn_in_order => curve.is_in_order(burn) and curve.never_falls(burn)
+    :burn_covers_weights =>
+      burn.any(row => row.x <= sheet.empty) and burn.any(row => row.x >= sheet.max_takeoff)
+    :runway_in_range => runway.all(is_plausible)
+    :runway_in_order => curve.is_in_order(runway.map(row => Point { x: row.temperature, y: 0 }))
+    :runway_falls => falls_with_height(runway) and falls_with_heat(runway)
+  }
+}
+
+fn is_plausible(row: RunwayRow) -> Bool {
+  weights = [row.sea_level, row.at_1000, row.at_2000]
+  coldest <= row.temperature <= hottest and weights.all(weight => 0 <= weight <= heaviest)
+}
+
+// Thinner air never lifts more, so a table that says it does has a slip in it.
+fn falls_with_height(rows: [RunwayRow]) -> Bool {
+  rows.all(row => row.sea_level >= row.at_1000 >= row.at_2000)
+}
+
+fn falls_with_heat(rows: [RunwayRow]) -> Bool {
+  rows.all(cool => rows.all(hot => hot.temperature <= cool.temperature or lifts_no_more(hot, cool)))
+}
+
+fn lifts_no_more(row: RunwayRow, other: RunwayRow) -> Bool {
+  row.sea_level <= other.sea_level and row.at_1000 <= other.at_1000 and row.at_2000 <= other.at_2000
+}
