@@ -1,0 +1,86 @@
+// One flight's conditions, whether the aircraft's table covers them, and what the runway allows.
+import ./aircraft { Aircraft }
+import ./curve { Point }
+import ./sheet { RunwayRow }
+
+// The runway table's last column.
+pub const highest_runway = 2000
+
+pub data Runway { temperature: Int, elevation: Int }
+
+pub data Flight {
+  distance: Int,
+  // A headwind is negative.
+  tailwind: Int,
+  // How far it is from the destination to the airport that the flight would divert to.
+  diversion: Int,
+  // This is none for an ideal runway, which the page only uses for comparison.
+  runway: Runway?,
+}
+
+pub type Condition = distance | wind | diversion | temperature | elevation
+
+// Both ends are included.
+pub data Span { low: Int, high: Int }
+
+pub fn Span.has(self, value: Int) -> Bool { @low <= value <= @high }
+
+// The values of a condition that the aircraft's table covers.
+pub fn span_of(aircraft: Aircraft, condition: Condition) -> Span {
+  sheet = aircraft.sheet
+  match condition {
+    :distance => Span { low: sheet.shortest_route, high: sheet.longest_route }
+    :wind => Span { low: -sheet.strongest_wind, high: sheet.strongest_wind }
+    :diversion => Span { low: 0, high: sheet.longest_diversion }
+    :elevation => Span { low: 0, high: highest_runway }
+    :temperature => Span {
+      low: sheet.runway[0].temperature,
+      high: sheet.runway[sheet.runway.size - 1].temperature,
+    }
+  }
+}
+
+pub fn covers(aircraft: Aircraft, flight: Flight) -> Bool {
+  span_of(aircraft, :distance).has(flight.distance)
+    and span_of(aircraft, :wind).has(flight.tailwind)
+    and span_of(aircraft, :diversion).has(flight.diversion)
+    and (flight.runway.map(runway => covers_runway(aircraft, runway)) else true)
+}
+
+pub fn covers_runway(aircraft: Aircraft, runway: Runway) -> Bool {
+  span_of(aircraft, :temperature).has(runway.temperature)
+    and span_of(aircraft, :elevation).has(runway.elevation)
+}
+
+// The heaviest takeoff that the runway allows, which may be more than the airframe does.
+pub fn runway_limit(aircraft: Aircraft, runway: Runway) -> Int {
+  proved require covers_runway(aircraft, runway)
+
+  by_temperature = aircraft.sheet.runway.map(row => Point {
+    x: row.temperature,
+    y: at_elevation(row, runway.elevation),
+  })
+
+  curve.read(by_temperature, runway.temperature)
+}
+
+fn at_elevation(row: RunwayRow, elevation: Int) -> Int {
+  proved require 0 <= elevation <= highest_runway
+
+  columns = [
+    Point { x: 0, y: row.sea_level },
+    Point { x: 1000, y: row.at_1000 },
+    Point { x: highest_runway, y: row.at_2000 },
+  ]
+  curve.read(columns, elevation)
+}
+
+// The heaviest takeoff that both the airframe and the runway allow.
+pub fn takeoff_limit(aircraft: Aircraft, flight: Flight) -> Int {
+  proved require covers(aircraft, flight)
+  claim result <= aircraft.sheet.max_takeoff
+  claim if flight.runway is some(runway) { result <= runway_limit(aircraft, runway) }
+
+  runway = flight.runway else return aircraft.sheet.max_takeoff
+  min(aircraft.sheet.max_takeoff, runway_limit(aircraft, runway))
+}
