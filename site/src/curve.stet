@@ -1,7 +1,10 @@
 // Reads between the rows of a table, along straight lines. Nothing here reads beyond a table's
 // ends.
 
-pub data Point { x: Int, y: Int }
+// No aircraft's table has a larger number, and with this limit no reading can overflow.
+pub type Entry = Int where -1_000_000 <= it <= 1_000_000, "must be at most a million"
+
+pub data Point { x: Entry, y: Entry }
 
 // Whether there's a line to read from, with each x larger than those before it.
 pub fn is_in_order(points: [Point]) -> Bool {
@@ -34,8 +37,8 @@ pub fn never_falls(points: [Point]) -> Bool {
 }
 
 // The height of the line from `left` to `right` at `x`, rounded down.
-pub fn between(left: Point, right: Point, x: Int) -> Int {
-  require left.x < right.x and left.x <= x <= right.x
+pub fn between(left: Point, right: Point, x: Int) -> Entry {
+  proved require left.x < right.x and left.x <= x <= right.x
   claim min(left.y, right.y) <= result <= max(left.y, right.y)
   claim if x == left.x { result == left.y }
   claim if x == right.x { result == right.y }
@@ -54,8 +57,10 @@ fn row_before(points: [Point], x: Int) -> Size {
   row
 }
 
-pub fn read(points: [Point], x: Int) -> Int {
+pub fn read(points: [Point], x: Int) -> Entry {
   proved require is_in_order(points) and points[0].x <= x <= points[points.size - 1].x
+  claim never panics
+  claim terminates
 
   row = row_before(points, x)
   between(points[row], points[row + 1], x)

@@ -64,7 +64,7 @@ pub fn runway_limit(aircraft: Aircraft, runway: Runway) -> Int {
   curve.read(by_temperature, runway.temperature)
 }
 
-fn at_elevation(row: RunwayRow, elevation: Int) -> Int {
+fn at_elevation(row: RunwayRow, elevation: Int) -> curve.Entry {
   proved require 0 <= elevation <= highest_runway
 
   columns = [

@@ -1,10 +1,10 @@
 // The aircraft's table as the planner has typed it, which may not make sense yet. Weights are in
 // kilograms, distances in kilometres, speeds in km/h, heights in metres and temperatures in °C.
 import json { Json }
-import ./curve { Point }
+import ./curve { Entry, Point }
 
 // The heaviest takeoff at one temperature, at each of three elevations.
-pub data RunwayRow { temperature: Int, sea_level: Int, at_1000: Int, at_2000: Int }
+pub data RunwayRow { temperature: Entry, sea_level: Entry, at_1000: Entry, at_2000: Entry }
 
 pub data Sheet {
   empty: Int,
