@@ -16,7 +16,7 @@ pub fn rate(aircraft: Aircraft, weight: Int) -> Int {
   claim terminates
 
   rows = aircraft.sheet.burn
-  curve.read(rows, min(weight, rows[rows.size - 1].x))
+  curve.read(rows, min(weight, rows[rows.size - 1].x), :up)
 }
 
 // The fuel that `seconds` would take if the aircraft stayed at this weight, rounded up.

@@ -39,7 +39,7 @@ proof fn heavier_is_thirstier(aircraft: Aircraft, light: Int, heavy: Int, second
   prove keeps(aircraft.sheet, :burn_in_order)
     and keeps(aircraft.sheet, :burn_covers_weights)
     and keeps(aircraft.sheet, :burn_in_range)
-  curve.reading_never_falls(rows, min(light, last), min(heavy, last))
+  curve.reading_never_falls(rows, min(light, last), min(heavy, last), :up)
   mul_monotonic(rate(aircraft, min(light, heaviest)), rate(aircraft, min(heavy, heaviest)), seconds)
 }
 

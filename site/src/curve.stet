@@ -36,14 +36,20 @@ pub fn never_falls(points: [Point]) -> Bool {
   true
 }
 
-// The height of the line from `left` to `right` at `x`, rounded down.
-pub fn between(left: Point, right: Point, x: Int) -> Entry {
+pub type Rounding = down | up
+
+// The height of the line from `left` to `right` at `x`.
+fn between(left: Point, right: Point, x: Int, rounding: Rounding) -> Entry {
   proved require left.x < right.x and left.x <= x <= right.x
   claim min(left.y, right.y) <= result <= max(left.y, right.y)
   claim if x == left.x { result == left.y }
   claim if x == right.x { result == right.y }
 
-  left.y + ((right.y - left.y) * (x - left.x)).floor_div(right.x - left.x)
+  (rise, run) = ((right.y - left.y) * (x - left.x), right.x - left.x)
+  match rounding {
+    :down => left.y + rise.floor_div(run)
+    :up => left.y + rise.ceil_div(run)
+  }
 }
 
 // The position of the row that begins the stretch that `x` is in.
@@ -57,17 +63,20 @@ fn row_before(points: [Point], x: Int) -> Size {
   row
 }
 
-pub fn read(points: [Point], x: Int) -> Entry {
+pub fn read(points: [Point], x: Int, rounding: Rounding) -> Entry {
   proved require is_in_order(points) and points[0].x <= x <= points[points.size - 1].x
   claim never panics
   claim terminates
 
   row = row_before(points, x)
-  between(points[row], points[row + 1], x)
+  between(points[row], points[row + 1], x, rounding)
 }
 
-pub proof fn reading_never_falls(points: [Point], low: Int, high: Int) {
+pub proof fn reading_never_falls(points: [Point], low: Int, high: Int, rounding: Rounding) {
   require is_in_order(points) and never_falls(points)
   require points[0].x <= low <= high <= points[points.size - 1].x
-  claim points[0].y <= read(points, low) <= read(points, high) <= points[points.size - 1].y
+  claim points[0].y
+    <= read(points, low, rounding)
+    <= read(points, high, rounding)
+    <= points[points.size - 1].y
 }

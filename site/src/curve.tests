@@ -1,13 +1,15 @@
 const hill: List<Point> = [Point { x: -10, y: 100 }, Point { x: 0, y: 200 }, Point { x: 3, y: 190 }]
 
 test "a row is read as it's written" {
-  expect [-10, 0, 3].map(x => read(hill, x)) == [100, 200, 190]
+  rounding = each(Rounding.all)
+  expect [-10, 0, 3].map(x => read(hill, x, rounding)) == [100, 200, 190]
 }
 
-test "between rows the line is straight, and is rounded down whichever way it slopes" {
-  expect read(hill, -7) == 130
-  expect read(hill, 1) == 196
-  expect between(Point { x: 0, y: 0 }, Point { x: 3, y: 10 }, 2) == 6
+test "between rows the line is straight, and is rounded as asked whichever way it slopes" {
+  expect read(hill, -7, :down) == 130 and read(hill, -7, :up) == 130
+  expect read(hill, 1, :down) == 196 and read(hill, 1, :up) == 197
+  ramp = [Point { x: 0, y: 0 }, Point { x: 3, y: 10 }]
+  expect read(ramp, 2, :down) == 6 and read(ramp, 2, :up) == 7
 }
 
 test "a table needs two rows, and can't repeat one" {

@@ -61,7 +61,7 @@ pub fn runway_limit(aircraft: Aircraft, runway: Runway) -> Int {
     y: at_elevation(row, runway.elevation),
   })
 
-  curve.read(by_temperature, runway.temperature)
+  curve.read(by_temperature, runway.temperature, :down)
 }
 
 fn at_elevation(row: RunwayRow, elevation: Int) -> curve.Entry {
@@ -72,7 +72,7 @@ fn at_elevation(row: RunwayRow, elevation: Int) -> curve.Entry {
     Point { x: 1000, y: row.at_1000 },
     Point { x: highest_runway, y: row.at_2000 },
   ]
-  curve.read(columns, elevation)
+  curve.read(columns, elevation, :down)
 }
 
 // The heaviest takeoff that both the airframe and the runway allow.

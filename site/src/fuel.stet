@@ -2,8 +2,9 @@
 // planned for: a late arrival, a diversion, and then a wait over the other airport.
 import ./aircraft { Aircraft }
 import ./burn { hour }
-import ./burn_laws { heavier_burns_no_less, staged }
+import ./burn_laws { fuel_has_weight }
 import ./flight { Flight, covers }
+import ./fuel_laws { is_needed }
 
 pub data Fuel { taxi: Int, trip: Int, contingency: Int, diversion: Int, final_reserve: Int }
 
@@ -40,7 +41,12 @@ pub fn needed(aircraft: Aircraft, times: Times, payload: Int) -> Fuel {
   proved require payload >= 0
   claim is_needed(result, aircraft, times, payload)
 
+  // However heavy the payload, the final reserve can't run dry before its time is up.
+  claim result.final_reserve
+    >= burn.at_steady_weight(aircraft, aircraft.sheet.empty + payload, times.final_reserve)
+
   zero_fuel = aircraft.sheet.empty + payload
+  proof fuel_has_weight(aircraft, zero_fuel, zero_fuel, times.final_reserve)
   final_reserve = burn.for_spell(aircraft, zero_fuel, times.final_reserve)
   diversion = burn.for_spell(aircraft, zero_fuel + final_reserve, times.diversion)
   contingency = burn.for_spell(aircraft, zero_fuel + final_reserve + diversion, times.contingency)
@@ -52,50 +58,9 @@ pub fn needed(aircraft: Aircraft, times: Times, payload: Int) -> Fuel {
 // The part of the trip fuel that wouldn't be burned if fuel weighed nothing.
 pub fn to_carry_fuel(aircraft: Aircraft, times: Times, payload: Int) -> Int {
   proved require payload >= 0
+  claim result >= 0
 
-  weightless = burn.at_steady_weight(aircraft, aircraft.sheet.empty + payload, times.trip)
-  needed(aircraft, times, payload).trip - weightless
-}
-
-// Each part is enough for its own time, with the payload and all the later parts on board.
-pub spec fn is_needed(fuel: Fuel, aircraft: Aircraft, times: Times, payload: Int) -> Bool {
-  require payload >= 0
-
-  dry = aircraft.sheet.empty + payload
-  fuel.taxi == aircraft.sheet.taxi
-    and fuel.final_reserve == staged(aircraft, dry, times.final_reserve)
-    and fuel.diversion == staged(aircraft, dry + fuel.final_reserve, times.diversion)
-    and fuel.contingency
-      == staged(aircraft, dry + fuel.final_reserve + fuel.diversion, times.contingency)
-    and fuel.trip
-      == staged(aircraft, dry + fuel.final_reserve + fuel.diversion + fuel.contingency, times.trip)
-}
-
-// No part of the fuel, and so no reserve, ever shrinks to make room for payload.
-pub proof fn payload_never_saves_fuel(
-  aircraft: Aircraft,
-  times: Times,
-  less: Int,
-  more: Int,
-  for_less: Fuel,
-  for_more: Fuel,
-) {
-  require 0 <= less <= more
-  require is_needed(for_less, aircraft, times, less) and is_needed(for_more, aircraft, times, more)
-  claim for_less.final_reserve <= for_more.final_reserve
-    and for_less.diversion <= for_more.diversion
-  claim for_less.contingency <= for_more.contingency and for_less.trip <= for_more.trip
-
-  (light, heavy) = (aircraft.sheet.empty + less, aircraft.sheet.empty + more)
-  heavier_burns_no_less(aircraft, light, heavy, times.final_reserve)
-  (light_2, heavy_2) = (light + for_less.final_reserve, heavy + for_more.final_reserve)
-  heavier_burns_no_less(aircraft, light_2, heavy_2, times.diversion)
-  (light_3, heavy_3) = (light_2 + for_less.diversion, heavy_2 + for_more.diversion)
-  heavier_burns_no_less(aircraft, light_3, heavy_3, times.contingency)
-  heavier_burns_no_less(
-    aircraft,
-    light_3 + for_less.contingency,
-    heavy_3 + for_more.contingency,
-    times.trip,
-  )
+  (zero_fuel, fuel) = (aircraft.sheet.empty + payload, needed(aircraft, times, payload))
+  proof fuel_has_weight(aircraft, zero_fuel, zero_fuel + fuel.reserves(), times.trip)
+  fuel.trip - burn.at_steady_weight(aircraft, zero_fuel, times.trip)
 }

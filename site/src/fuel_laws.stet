@@ -1,0 +1,85 @@
+// What a payload needs and what it weighs, as the proofs see them. None of this runs.
+import ./aircraft { Aircraft }
+import ./burn_laws { heavier_burns_no_less, staged }
+import ./fuel { Fuel, Times }
+import ./limits { Limit, Weights }
+
+pub spec data Needs { trip: Int, contingency: Int, diversion: Int, final_reserve: Int }
+
+// Each part is enough for its own time, with the payload and all the later parts on board.
+pub spec fn needs(aircraft: Aircraft, times: Times, payload: Int) -> Needs {
+  require payload >= 0
+
+  dry = aircraft.sheet.empty + payload
+  final_reserve = staged(aircraft, dry, times.final_reserve)
+  diversion = staged(aircraft, dry + final_reserve, times.diversion)
+  contingency = staged(aircraft, dry + final_reserve + diversion, times.contingency)
+  trip = staged(aircraft, dry + final_reserve + diversion + contingency, times.trip)
+  Needs { trip, contingency, diversion, final_reserve }
+}
+
+pub spec fn is_needed(fuel: Fuel, aircraft: Aircraft, times: Times, payload: Int) -> Bool {
+  require payload >= 0
+
+  due = needs(aircraft, times, payload)
+  fuel.taxi == aircraft.sheet.taxi
+    and fuel.trip == due.trip
+    and fuel.contingency == due.contingency
+    and fuel.diversion == due.diversion
+    and fuel.final_reserve == due.final_reserve
+}
+
+// The weight that a limit is measured against.
+pub spec fn demand(aircraft: Aircraft, times: Times, payload: Int, limit: Limit) -> Int {
+  require payload >= 0
+
+  due = needs(aircraft, times, payload)
+  reserves = due.contingency + due.diversion + due.final_reserve
+  match limit {
+    :takeoff => aircraft.sheet.empty + payload + reserves + due.trip
+    :landing => aircraft.sheet.empty + payload + reserves
+    :tanks => aircraft.sheet.taxi + reserves + due.trip
+    :zero_fuel => aircraft.sheet.empty + payload
+  }
+}
+
+pub spec fn can_carry(aircraft: Aircraft, times: Times, allowed: Weights, payload: Int) -> Bool {
+  payload >= 0
+    and demand(aircraft, times, payload, :takeoff) <= allowed.takeoff
+    and demand(aircraft, times, payload, :landing) <= allowed.landing
+    and demand(aircraft, times, payload, :tanks) <= allowed.tanks
+    and demand(aircraft, times, payload, :zero_fuel) <= allowed.zero_fuel
+}
+
+// No part of the fuel, and so no reserve, ever shrinks to make room for payload.
+pub proof fn payload_never_saves_fuel(aircraft: Aircraft, times: Times, less: Int, more: Int) {
+  require 0 <= less <= more
+
+  spec small = needs(aircraft, times, less)
+  spec large = needs(aircraft, times, more)
+  claim small.final_reserve <= large.final_reserve and small.diversion <= large.diversion
+  claim small.contingency <= large.contingency and small.trip <= large.trip
+
+  holds = (aircraft.sheet.empty + less, aircraft.sheet.empty + more)
+  heavier_burns_no_less(aircraft, holds.0, holds.1, times.final_reserve)
+  diverts = (holds.0 + small.final_reserve, holds.1 + large.final_reserve)
+  heavier_burns_no_less(aircraft, diverts.0, diverts.1, times.diversion)
+  is_late = (diverts.0 + small.diversion, diverts.1 + large.diversion)
+  heavier_burns_no_less(aircraft, is_late.0, is_late.1, times.contingency)
+  lands = (is_late.0 + small.contingency, is_late.1 + large.contingency)
+  heavier_burns_no_less(aircraft, lands.0, lands.1, times.trip)
+}
+
+pub proof fn lighter_fits_too(
+  aircraft: Aircraft,
+  times: Times,
+  allowed: Weights,
+  less: Int,
+  more: Int,
+) {
+  claim if 0 <= less <= more and can_carry(aircraft, times, allowed, more) {
+    can_carry(aircraft, times, allowed, less)
+  }
+
+  if 0 <= less <= more { payload_never_saves_fuel(aircraft, times, less, more) }
+}

@@ -1,0 +1,97 @@
+import ./curve { Point }
+import ./flight { Runway }
+import ./samples { plain_sarus, sarus_with }
+import ./sheet { sarus }
+
+// This burns 2,400 kg/h at any weight, so its plans can be worked out by hand. With no wind, 2,255
+// km takes it 3 hours and 7,200 kg. The reserves are then 360 + 1,200 + 1,200 = 2,760 kg.
+fn flat_plan(change: fn(edit Sheet), runway: Runway? = none) -> Outcome {
+  aircraft = sarus_with(it => {
+    it.burn = [Point { x: 0, y: 2400 }, Point { x: 80_000, y: 2400 }]
+    change(edit it)
+  })
+
+  plan(aircraft, Flight { distance: 2255, tailwind: 0, diversion: 205, runway })
+}
+
+fn summary(outcome: Outcome) -> (Int, Int, List<Limit>) {
+  :flies(made) = outcome else panic("the flight is grounded")
+  (made.load.passengers, made.load.cargo, made.binding)
+}
+
+test "each limit binds in its turn" {
+  // 61,000 - 41,000 leaves 20,000 kg, of which 180 passengers take 17,100.
+  expect summary(flat_plan(_ => {})) == (180, 2900, [:zero_fuel])
+  expect summary(flat_plan(it => it.max_landing = 62_000)) == (180, 1140, [:landing])
+  expect summary(flat_plan(it => it.max_takeoff = 70_000)) == (180, 1940, [:takeoff])
+  expect summary(flat_plan(it => it.hold = 1000)) == (180, 1000, [])
+}
+
+test "a hot runway empties seats, and what's left of a passenger's weight goes to cargo" {
+  // 66,800 - 41,000 - 9,960 leaves 15,840 kg, which is 166 passengers and 70 kg.
+  hot = Runway { temperature: 45, elevation: 0 }
+  expect summary(flat_plan(_ => {}, runway: hot)) == (166, 70, [:takeoff])
+  expect summary(flat_plan(it => it.hold = 0, runway: hot)) == (166, 0, [:takeoff])
+}
+
+test "limits that tie are both named" {
+  expect summary(flat_plan(it => it.max_landing = 63_760)) == (180, 2900, [:landing, :zero_fuel])
+}
+
+test "a flight is grounded before a kilogram of reserve is given up" {
+  expect flat_plan(it => it.tanks = 10_160) is :flies(_)
+  expect flat_plan(it => it.tanks = 10_159) == :grounded([:tanks])
+}
+
+test "with full tanks, only a lighter aircraft goes farther" {
+  far = Flight { distance: 4500, tailwind: 0, diversion: 200, runway: none }
+  :flies(made) = plan(plain_sarus(), far) else panic("the flight is grounded")
+  expect made.binding == [:tanks] and made.load.passengers < 180
+  expect 14_995 <= made.fuel.total() <= 15_000
+}
+
+// The model flies forward in steps of a few seconds, where the planner works backward by half
+// hours.
+fn weight_after(sheet: Sheet, start: F64, hours: F64) -> F64 {
+  var weight = start
+  for _ in 0..2000 {
+    above = sheet.burn.find_where(row => F64(row.x) > weight) else panic("off the table")
+    (low, high) = (sheet.burn[above - 1], sheet.burn[above])
+    share = (weight - F64(low.x)) / F64(high.x - low.x)
+    weight -= (F64(low.y) + share * F64(high.y - low.y)) * hours / 2000.0
+  }
+
+  weight
+}
+
+fn fly_forward(flight: Flight) {
+  :flies(made) = plan(plain_sarus(), flight) else return
+
+  trip = F64(flight.distance) / F64(820 + flight.tailwind) + 0.25
+  landing = weight_after(sarus, F64(made.weights.takeoff), trip)
+  expect 0.0 <= landing - F64(made.weights.landing) < 15.0
+
+  ending = 0.05 * trip + F64(flight.diversion) / F64(820 - flight.tailwind.abs()) + 0.25 + 0.5
+  left = weight_after(sarus, landing, ending) - F64(41_000 + made.payload)
+  expect 0.0 <= left < 25.0
+}
+
+type Distance = Int where 200 <= it <= 6000
+type Wind = Int where -200 <= it <= 200
+type Diversion = Int where 0 <= it <= 1500
+type Temperature = Int where 0 <= it <= 50
+type Elevation = Int where 0 <= it <= 2000
+
+test "flown forward, a plan lands with its reserves, and those last through the worst ending" (
+  distance: Distance,
+  tailwind: Wind,
+  diversion: Diversion,
+  temperature: Temperature,
+  elevation: Elevation,
+) {
+  fly_forward(Flight { distance, tailwind, diversion, runway: Runway { temperature, elevation } })
+}
+
+test "rounding doesn't leave a long flight short of fuel" {
+  fly_forward(Flight { distance: 4538, tailwind: 1, diversion: 2, runway: none })
+}

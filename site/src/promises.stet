@@ -1,0 +1,66 @@
+// What every plan promises, in the terms of the aircraft's sheet. plan.stet is proved to keep
+// these.
+import ./aircraft { Aircraft }
+import ./flight { Flight, covers, runway_limit }
+import ./fuel { times }
+import ./fuel_laws { can_carry, demand, is_needed }
+import ./limits { Limit, allowed_weights }
+import ./plan { Load, Plan }
+
+spec fn weight_of(aircraft: Aircraft, passengers: Int, cargo: Int) -> Int {
+  passengers * (aircraft.sheet.person + aircraft.sheet.bags) + cargo
+}
+
+pub spec fn can_fly(aircraft: Aircraft, flight: Flight, payload: Int) -> Bool {
+  require covers(aircraft, flight)
+
+  can_carry(aircraft, times(aircraft, flight), allowed_weights(aircraft, flight), payload)
+}
+
+// Passengers are whole people with their bags, all the reserves are loaded, and no limit is broken.
+pub spec fn is_safe(made: Plan, aircraft: Aircraft, flight: Flight) -> Bool {
+  require covers(aircraft, flight)
+
+  (sheet, load, fuel) = (aircraft.sheet, made.load, made.fuel)
+  reserves = fuel.contingency + fuel.diversion + fuel.final_reserve
+  zero_fuel = sheet.empty + made.payload
+  takeoff = zero_fuel + reserves + fuel.trip
+  0 <= load.passengers <= sheet.seats
+    and 0 <= load.cargo <= sheet.hold
+    and 0 <= made.payload == weight_of(aircraft, load.passengers, load.cargo)
+    and is_needed(fuel, aircraft, times(aircraft, flight), made.payload)
+    and made.weights.zero_fuel == zero_fuel <= sheet.max_zero_fuel
+    and made.weights.landing == zero_fuel + reserves <= sheet.max_landing
+    and made.weights.tanks == fuel.taxi + fuel.trip + reserves <= sheet.tanks
+    and made.weights.takeoff == takeoff <= sheet.max_takeoff
+    and (if flight.runway is some(runway) { takeoff <= runway_limit(aircraft, runway) })
+}
+
+// No seat is left empty that could be filled, even by leaving out the cargo. After that, no cargo
+// is left behind that could go.
+pub spec fn is_fullest(load: Load, aircraft: Aircraft, flight: Flight) -> Bool {
+  require covers(aircraft, flight)
+
+  with_one_more = weight_of(aircraft, load.passengers + 1, 0)
+  with_more_cargo = weight_of(aircraft, load.passengers, load.cargo + 1)
+  (load.passengers == aircraft.sheet.seats or not can_fly(aircraft, flight, with_one_more))
+    and (load.cargo == aircraft.sheet.hold or not can_fly(aircraft, flight, with_more_cargo))
+}
+
+// Unless the aircraft is full, a limit is named. Those named are just the ones that another
+// kilogram of cargo would break, or another passenger if the hold is full.
+pub spec fn names_what_binds(made: Plan, aircraft: Aircraft, flight: Flight) -> Bool {
+  require covers(aircraft, flight)
+
+  has_room = made.load.cargo < aircraft.sheet.hold
+  if not has_room and made.load.passengers == aircraft.sheet.seats {
+    return made.binding.is_empty()
+  }
+
+  more = if has_room { made.payload + 1 } else { weight_of(aircraft, made.load.passengers + 1, 0) }
+  allowed = allowed_weights(aircraft, flight)
+  more >= 0 and not made.binding.is_empty() and every limit: Limit {
+    made.binding.has(limit)
+      == (demand(aircraft, times(aircraft, flight), more, limit) > allowed.get(limit))
+  }
+}
