@@ -1,0 +1,91 @@
+// The route as the planner has typed it. It's kept as text, so that a half-typed number is never
+// mistaken for the one that was there before.
+import json { Json }
+import ./airports { Airport }
+import ./flight { Condition }
+
+// The flight out leaves from home, and the flight back leaves from away.
+pub type End = home | away
+
+pub fn End.other(self) -> End {
+  if self == :home { :away } else { :home }
+}
+
+// `diversion` is for flights that arrive here.
+pub data Stop { airport: Airport, temperature: Text, elevation: Text, diversion: Text }
+
+// `wind` is the tailwind on the way out.
+pub data Route { home: Stop, away: Stop, distance: Text, wind: Text }
+
+pub Route is Json
+
+pub type Field = distance | wind | temperature(End) | elevation(End) | diversion(End)
+
+pub const fields: List<Field> = [
+  :distance, :wind,
+  :temperature(:home), :elevation(:home), :diversion(:home),
+  :temperature(:away), :elevation(:away), :diversion(:away),
+]
+
+pub table condition_of(field: Field) -> Condition {
+  :distance       => :distance
+  :wind           => :wind
+  :temperature(_) => :temperature
+  :elevation(_)   => :elevation
+  :diversion(_)   => :diversion
+}
+
+fn Stop.usual(airport: Airport) -> Stop {
+  Stop {
+    airport,
+    temperature: "{airport.summer}",
+    elevation: "{airport.elevation}",
+    diversion: "{airports.distance(airport, airports.alternate(airport))}",
+  }
+}
+
+pub fn Route.between(home: Airport, away: Airport, wind: Int) -> Route {
+  Route {
+    home: Stop.usual(home),
+    away: Stop.usual(away),
+    distance: "{airports.distance(home, away)}",
+    wind: "{wind}",
+  }
+}
+
+pub fn Route.stop(self, end: End) -> edit Stop {
+  if end == :home { @home } else { @away }
+}
+
+pub fn Route.text(self, field: Field) -> edit Text {
+  match field {
+    :distance => @distance
+    :wind => @wind
+    :temperature(end) => @stop(end).temperature
+    :elevation(end) => @stop(end).elevation
+    :diversion(end) => @stop(end).diversion
+  }
+}
+
+pub fn Route.number(self, field: Field) -> Int? { whole_number(@text(field)) }
+
+// A comma is only accepted between thousands, since "42,5" isn't meant as 425.
+fn whole_number(typed: Str) -> Int? {
+  text = typed.trim().replace("−", "-")
+  number = try text.replace(",", "").to_int()
+  if text.has(',') and text != number.with_commas() { none } else { number }
+}
+
+// Choosing the airport at the other end turns the route round, and keeps what was typed for each.
+pub fn Route.choose(edit self, end: End, airport: Airport) {
+  if airport == @stop(end).airport { return }
+  if airport == @stop(end.other()).airport { return @turn_round() }
+
+  @stop(end) = Stop.usual(airport)
+  @distance = "{airports.distance(@home.airport, @away.airport)}"
+}
+
+pub fn Route.turn_round(edit self) {
+  (@home, @away) = (@away, @home)
+  if @number(:wind) is some(wind) and 0.checked_sub(wind) is some(opposite) { @wind = "{opposite}" }
+}

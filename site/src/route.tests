@@ -1,0 +1,25 @@
+test "whole numbers are read as people write them" {
+  expect [" 2240 ", "2,240", "+40", "-40", "−40"].map(text => whole_number(text))
+    == [2240, 2240, 40, -40, -40]
+}
+
+test "anything else isn't guessed at" {
+  expect whole_number(
+    each("", "-", "42.5", "42,5", "2,24", "4 4", "1e3", "hot", "99999999999999999999")
+  ) is none
+}
+
+test "a new airport brings its own figures and distance, and leaves the rest alone" {
+  var route = Route.between(:delhi, :kochi, -40)
+  route.text(:temperature(:home)) = "47"
+  route.choose(:away, :mumbai)
+  expect fields.map(field => route.number(field)) == [1140, -40, 47, 237, 230, 34, 11, 440]
+}
+
+test "choosing the other end's airport turns the route round, with its wind" {
+  var route = Route.between(:delhi, :mumbai, -40)
+  route.text(:distance) = "1200"
+  route.choose(:home, :mumbai)
+  expect (route.home.airport, route.away.airport) == (:mumbai, :delhi)
+  expect fields.map(field => route.number(field)) == [1200, 40, 34, 11, 440, 44, 237, 230]
+}

@@ -1,0 +1,78 @@
+// From what the planner has typed to a plan for each direction, or to the reasons that there's
+// none.
+import ./aircraft { Aircraft, Fault }
+import ./airports { Airport }
+import ./flight { Flight, Runway, Span, covers, span_of }
+import ./plan { Outcome, plan }
+import ./promises { is_safe }
+import ./route { End, Field, Route, condition_of, fields }
+import ./sheet { Sheet }
+
+// One direction of the route. Only this file can make one, so the page can't show any other plan.
+pub type Leg {
+  pub readonly start: End,
+  pub readonly from: Airport,
+  pub readonly to: Airport,
+  pub readonly aircraft: Aircraft,
+  pub readonly flight: Flight,
+  pub readonly runway: Runway,
+  pub readonly outcome: Outcome,
+}
+  claim @flight.runway == @runway and covers(@aircraft, @flight)
+  claim if @outcome is :flies(made) { is_safe(made, @aircraft, @flight) }
+
+pub type Warning = unreadable(Field) | outside(Field, value: Int, covered: Span)
+
+pub type Study =
+  | estimated(out: Leg, back: Leg)
+  | faulty_sheet(List<Fault>)
+  | not_covered(List<Warning>)
+
+pub fn study(sheet: Sheet, route: Route) -> Study {
+  claim (result is :estimated(_, _))
+    == (Aircraft.of(sheet) is some(checked)
+      and every field: Field { is_covered(checked, route, field) })
+  claim if result is :not_covered(warnings) { not warnings.is_empty() }
+  claim if result is :faulty_sheet(faults) { not faults.is_empty() }
+
+  checked = Aircraft.of(sheet) else return :faulty_sheet(aircraft.faults(sheet))
+  warnings = fields.filter_map(field => warning_for(checked, route, field))
+  if not warnings.is_empty() { return :not_covered(warnings) }
+  :estimated(leg_from(checked, route, :home), leg_from(checked, route, :away))
+}
+
+spec fn is_covered(checked: Aircraft, route: Route, field: Field) -> Bool {
+  route.number(field) is some(value) and span_of(checked, condition_of(field)).has(value)
+}
+
+pub fn warning_for(checked: Aircraft, route: Route, field: Field) -> Warning? {
+  claim (result is none) == is_covered(checked, route, field)
+
+  value = route.number(field) else return :unreadable(field)
+  covered = span_of(checked, condition_of(field))
+  if covered.has(value) { none } else { :outside(field, value, covered) }
+}
+
+fn number(route: Route, field: Field) -> Int {
+  route.number(field) else panic("every field has been read")
+}
+
+// A flight takes off in the heat of one end, and may have to divert from the other.
+fn leg_from(checked: Aircraft, route: Route, start: End) -> Leg {
+  proved require every field: Field { is_covered(checked, route, field) }
+
+  runway = Runway {
+    temperature: number(route, :temperature(start)),
+    elevation: number(route, :elevation(start)),
+  }
+
+  flight = Flight {
+    distance: number(route, :distance),
+    tailwind: if start == :home { number(route, :wind) } else { -number(route, :wind) },
+    diversion: number(route, :diversion(start.other())),
+    runway,
+  }
+
+  (from, to) = (route.stop(start).airport, route.stop(start.other()).airport)
+  Leg { start, from, to, aircraft: checked, flight, runway, outcome: plan(checked, flight) }
+}
