@@ -1,0 +1,45 @@
+// The answer for one direction: the seats, the cargo and the limit that binds.
+import icons { Icon }
+import ./limits { Limit }
+import ./plan { Plan }
+import ./study { Leg }
+import ./verdict
+import ./words { number }
+
+pub view LegCard(leg: Leg) {
+  <article class="panel leg" data-leg={leg.start}>
+    <header>
+      <h2>"{leg.from.code} → {leg.to.code}"</h2>
+      <p class="conditions">
+        "{number(leg.runway.temperature)} °C at {leg.from.city}, {words.wind(leg.flight.tailwind)}"
+      </p>
+    </header>
+    match leg.outcome {
+      :flies(made) => <Flies leg={leg} made={made}/>
+      :grounded(broken) => <Grounded broken={broken}/>
+    }
+  </article>
+}
+
+view Flies(leg: Leg, made: Plan) {
+  <div class="figures">
+    <p class="seats">
+      <b>{made.load.passengers}</b>" of {leg.aircraft.sheet.seats.with_noun("seat", "seats")}"
+    </p>
+    <p class="cargo"><b>{number(made.load.cargo)}</b>" kg of cargo"</p>
+  </div>
+  <div class="verdict" data-limit={made.binding.first()}>
+    <h3>{verdict.headline(made.binding)}</h3>
+    <p>{verdict.reason(leg, made)}</p>
+  </div>
+}
+
+view Grounded(broken: [Limit]) {
+  <div class="grounded">
+    <Icon name={icons.fuel}/>
+    <h3>"It can't fly this, even empty"</h3>
+    <p>
+      "The fuel alone is over the {verdict.names(broken)}, and the reserves can't be cut to make it fit."
+    </p>
+  </div>
+}

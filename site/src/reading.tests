@@ -1,0 +1,23 @@
+// Reads figures back from the page. The answers that the page tests expect come from a separate
+// model in floating point. The page rounds all fuel up, so it may differ from those by a few
+// kilograms.
+import test_tabs { BrowserTab, css }
+
+// The seats in each direction.
+pub fn seats(tab: BrowserTab) -> List<Text> { tab.texts(css(".seats")) }
+
+pub fn verdicts(tab: BrowserTab) -> List<Text> { tab.texts(css(".verdict h3")) }
+
+pub fn warnings(tab: BrowserTab) -> List<Text> { tab.texts(css(".no-estimate li")) }
+
+// Whether the texts begin with these numbers, give or take the rounding.
+pub fn are_near(texts: [Text], expected: [Int], within: Int = 10) -> Bool {
+  texts.size == expected.size
+    and List
+      .filled_by(texts.size, i => i)
+      .all(i => (first_number(texts[i]) - expected[i]).abs() <= within)
+}
+
+pub fn first_number(text: Str) -> Int {
+  text.cut(' ').0.replace(",", "").replace("−", "-").to_int() else panic("“{text}” isn't a number")
+}

@@ -1,0 +1,82 @@
+import ./airports { Airport }
+import ./desk
+import ./flight { span_of }
+import ./route { End, Field, condition_of }
+import ./study { warning_for }
+import ./words
+
+pub view RouteForm() {
+  <aside aria-label="Route">
+    <StopFields end={:home} label="From"/>
+    <StopFields end={:away} label="To"/>
+    <section>
+      <NumberField field={:distance} label="Distance"/>
+      <Slider field={:distance} step={10}/>
+      <NumberField field={:wind} label="Wind on the way out"/>
+      <Slider field={:wind} step={5}/>
+      <p class="ends" aria-hidden="true"><span>"− headwind"</span><span>"tailwind +"</span></p>
+    </section>
+  </aside>
+}
+
+view StopFields(end: End, label: Str) {
+  <section>
+    <label class="airport">
+      <span>{label}</span>
+      <select
+        aria-label={label}
+        value={desk.route.stop(end).airport}
+        on.change={desk.choose(end, value)}
+      >
+        for airport in Airport.all {
+          <option value={airport.name}>"{airport.city} ({airport.code})"</option>
+        }
+      </select>
+    </label>
+    <NumberField field={:temperature(end)} label="Temperature"/>
+    <Slider field={:temperature(end)} step={1}/>
+    <NumberField field={:elevation(end)} label="Elevation"/>
+    <NumberField field={:diversion(end)} label="Diversion from here"/>
+  </section>
+}
+
+view NumberField(field: Field, label: Str) {
+  live is_wrong =
+    desk.aircraft is some(aircraft) and warning_for(aircraft, desk.route, field) is not none
+
+  // A phone's number pad may have no minus sign.
+  live may_be_negative = field is :wind | :temperature(_)
+
+  <label class="entry">
+    <span>{label}</span>
+    <span class="box" class.wrong={@is_wrong}>
+      <input
+        aria-label={words.field_name(desk.route, field)}
+        aria-invalid={@is_wrong}
+        inputmode={if @may_be_negative { "text" } else { "numeric" }}
+        autocomplete="off"
+        value={desk.route.text(field)}
+        on.input={desk.enter(field, value)}
+      />
+      <small>{words.unit(condition_of(field))}</small>
+    </span>
+  </label>
+}
+
+// A slider reaches as far as the aircraft's table does.
+view Slider(field: Field, step: Int) {
+  aircraft = desk.aircraft else return
+  span = span_of(aircraft, condition_of(field))
+  position = (desk.route.number(field) else 0).clamp(span.low, span.high)
+
+  <input
+    type="range"
+    class.heat={field is :temperature(_)}
+    aria-label="{words.field_name(desk.route, field)}, slider"
+    min={span.low}
+    max={span.high}
+    step={if span.low % step == 0 { step } else { 1 }}
+    value={position}
+    on.input={desk.enter(field, "{value}")}
+  />
+}

@@ -1,0 +1,68 @@
+// How the page words its figures and its warnings.
+import ./aircraft { Fault, Rule, coldest, hottest, thirstiest }
+import ./flight { Condition }
+import ./route { Field, Route, condition_of }
+import ./sheet { heaviest }
+import ./study { Warning }
+
+pub fn number(value: Int) -> Text { value.with_commas().replace("-", "−") }
+
+pub fn kg(weight: Int) -> Text { "{number(weight)} kg" }
+
+pub fn wind(tailwind: Int) -> Text {
+  if tailwind == 0 { return "still air" }
+  "{tailwind.abs()} km/h {if tailwind > 0 { "tailwind" } else { "headwind" }}"
+}
+
+pub table unit(condition: Condition) -> Str {
+  :distance or :diversion => "km"
+  :wind                   => "km/h"
+  :temperature            => "°C"
+  :elevation              => "m"
+}
+
+pub fn field_name(route: Route, field: Field) -> Text {
+  match field {
+    :distance => "Distance"
+    :wind => "Wind on the way out"
+    :temperature(end) => "Temperature at {route.stop(end).airport.city}"
+    :elevation(end) => "Elevation of {route.stop(end).airport.city}"
+    :diversion(end) => "Diversion from {route.stop(end).airport.city}"
+  }
+}
+
+pub fn warning(route: Route, found: Warning) -> Text {
+  match found {
+    :unreadable(field) => "{field_name(route, field)} needs a whole number."
+    :outside(field, value, covered) => {
+      units = unit(condition_of(field))
+      span = "{number(covered.low)} to {number(covered.high)} {units}"
+      "{field_name(route, field)} is {number(value)} {units}, but the table covers {span}."
+    }
+  }
+}
+
+pub fn fault(found: Fault) -> Text {
+  match found {
+    :out_of_range(figure) => {
+      span = "{number(figure.least)} to {number(figure.most)} {figure.unit}"
+      "“{figure.label}” has to be from {span.trim()}."
+    }
+    :breaks(rule) => broken_rule(rule)
+  }
+}
+
+fn broken_rule(rule: Rule) -> Text {
+  match rule {
+    :weights_in_order => "The weights have to rise from empty to zero-fuel, landing and takeoff."
+    :burn_in_range =>
+      "The burn table takes weights of 0 to {kg(heaviest)}, and burns of 1 to {kg(thirstiest)}/h."
+    :burn_in_order =>
+      "Each row of the burn table has to be heavier than the last, and burn no less."
+    :burn_covers_weights =>
+      "The burn table has to reach from the empty weight to the maximum takeoff weight."
+    :runway_in_range => "The runway table takes {number(coldest)} to {hottest} °C, and weights of 0 to {kg(heaviest)}."
+    :runway_in_order => "Each row of the runway table has to be hotter than the last."
+    :runway_falls => "A hotter or higher runway can't allow a heavier takeoff."
+  }
+}
