@@ -41,6 +41,10 @@ body > footer { padding: 0 1.25rem 2rem; font-size: 0.82rem; color: var(--muted-
 .pair { display: grid; grid-template-columns: repeat(2, minmax(0, 1fr)); gap: 1rem }
 .panel { padding: 1rem 1.15rem; border: 1px solid var(--border); border-radius: var(--panel-radius); background: var(--card) }
 
+/* An entry in a legend, whose swatch has the color --key. */
+.key { font-size: 0.78rem; color: var(--muted-foreground); white-space: nowrap }
+.key::before { content: ""; display: inline-block; width: 0.65rem; height: 0.65rem; margin-right: 0.35rem; border-radius: 2px; background: var(--key) }
+
 .no-estimate { display: grid; gap: 0.5rem; justify-items: center; padding-block: 3rem; text-align: center }
 .no-estimate > svg { width: 2.5rem; height: 2.5rem; color: var(--warning) }
 .no-estimate h2 { font-size: 1.6rem }

@@ -79,3 +79,13 @@ test "two tabs that each change a field keep both changes" {
   first.reload()
   expect (first.value("Distance"), first.value("Temperature at Delhi")) == ("1500", "38")
 }
+
+test "the seat map has a square for every seat, and fills one for each passenger" {
+  tab = open_tab("/")
+  expect tab.count(css("[data-leg=home] .seat")) == 180
+  expect tab.count(css("[data-leg=home] .seat.taken")) == 155
+  expect tab.count(css("[data-leg=away] .seat.taken")) == 180
+
+  // 10,565 kg of fuel is 70% of 15,000.
+  expect tab.texts(css("[data-leg=home] .key")) == ["155 taken", "25 left empty", "tanks 70% full"]
+}

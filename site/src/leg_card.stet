@@ -2,6 +2,7 @@
 import icons { Icon }
 import ./limits { Limit }
 import ./plan { Plan }
+import ./seat_map { SeatMap }
 import ./study { Leg }
 import ./verdict
 import ./words { number }
@@ -28,6 +29,7 @@ view Flies(leg: Leg, made: Plan) {
     </p>
     <p class="cargo"><b>{number(made.load.cargo)}</b>" kg of cargo"</p>
   </div>
+  <SeatMap leg={leg} made={made}/>
   <div class="verdict" data-limit={made.binding.first()}>
     <h3>{verdict.headline(made.binding)}</h3>
     <p>{verdict.reason(leg, made)}</p>
