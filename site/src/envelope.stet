@@ -1,0 +1,71 @@
+// The payload and range diagram's lines. Every point on them is a plan, made as the route's own is.
+import ./aircraft { Aircraft }
+import ./flight { Flight, covers, span_of }
+import ./limits { Limit }
+import ./plan { plan }
+
+const samples = 40
+
+// `limit` is none where the cabin and the hold are full.
+pub data Reading { distance: Int, payload: Int, limit: Limit? }
+
+// A part of the line along which one limit binds.
+pub data Stretch { limit: Limit?, readings: List<Reading> }
+
+// The most payload at each distance that the table covers, for as far as the aircraft can fly. The
+// flight's own distance plays no part.
+pub fn trace(aircraft: Aircraft, flight: Flight) -> List<Stretch> {
+  var stretches = List<Stretch>()
+  for reading in readings(aircraft, flight) {
+    if stretches.last() is some(last) and last.limit == reading.limit {
+      stretches[stretches.size - 1].readings.push(reading)
+    } else {
+      stretches.push(Stretch { limit: reading.limit, readings: [reading] })
+    }
+  }
+
+  stretches
+}
+
+// Evenly spaced readings, and one on each side of every corner, so that no corner is cut.
+fn readings(aircraft: Aircraft, flight: Flight) -> List<Reading> {
+  span = span_of(aircraft, :distance)
+  var last = read_at(aircraft, flight, span.low) else return []
+  var found: List<Reading> = [last]
+  step = max((span.high - span.low) / samples, 1)
+  while last.distance < span.high {
+    next = farthest_alike(aircraft, flight, last, min(last.distance + step, span.high))
+    last = if next.distance > last.distance {
+      next
+    } else {
+      read_at(aircraft, flight, last.distance + 1) else break
+    }
+
+    found.push(last)
+  }
+
+  found
+}
+
+// The reading at `goal`, or else the last one before it that has the same limit as `from`.
+fn farthest_alike(aircraft: Aircraft, flight: Flight, from: Reading, goal: Int) -> Reading {
+  var alike = from, differs_at = goal + 1, trial = goal
+  while trial > alike.distance {
+    if read_at(aircraft, flight, trial) is some(reading) and reading.limit == from.limit {
+      alike = reading
+    } else {
+      differs_at = trial
+    }
+
+    trial = (alike.distance + differs_at) / 2
+  }
+
+  alike
+}
+
+fn read_at(aircraft: Aircraft, flight: Flight, distance: Int) -> Reading? {
+  moved = Flight { ..flight, distance }
+  if not covers(aircraft, moved) { return none }
+  :flies(made) = plan(aircraft, moved) else return none
+  Reading { distance, payload: made.payload, limit: made.binding.first() }
+}
