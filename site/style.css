@@ -40,6 +40,10 @@ body > footer { padding: 0 1.25rem 2rem; font-size: 0.82rem; color: var(--muted-
 .results { display: grid; grid-template-columns: minmax(0, 1fr); gap: 1rem }
 .pair { display: grid; grid-template-columns: repeat(2, minmax(0, 1fr)); gap: 1rem }
 .panel { padding: 1rem 1.15rem; border: 1px solid var(--border); border-radius: var(--panel-radius); background: var(--card) }
+.panel > header { display: flex; flex-wrap: wrap; align-items: baseline; justify-content: space-between; gap: 0.3rem 1rem }
+section.panel > header { align-items: start; margin-bottom: 0.75rem }
+section.panel > header h2 { font-size: 1.3rem; font-weight: 700 }
+section.panel > header p { margin: 0; font-size: 0.85rem; color: var(--muted-foreground) }
 
 /* An entry in a legend, whose swatch has the color --key. */
 .key { font-size: 0.78rem; color: var(--muted-foreground); white-space: nowrap }

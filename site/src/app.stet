@@ -1,7 +1,9 @@
 import icons { Icon }
 import ./desk
+import ./diagram { Diagram }
 import ./leg_card { LegCard }
 import ./route_form { RouteForm }
+import ./study { Leg }
 import ./words
 
 view Page() {
@@ -22,9 +24,7 @@ view Page() {
 
 view Findings() {
   match desk.findings {
-    :estimated(out, back) => {
-      <div class="pair"><LegCard leg={out}/><LegCard leg={back}/></div>
-    }
+    :estimated(out, back) => <Estimate out={out} back={back}/>
     :not_covered(warnings) => <NoEstimate
       reasons={warnings.map(it => words.warning(desk.route, it))}
     >
@@ -34,6 +34,11 @@ view Findings() {
       "The aircraft's table needs correcting first."
     </NoEstimate>
   }
+}
+
+view Estimate(out: Leg, back: Leg) {
+  <div class="pair"><LegCard leg={out}/><LegCard leg={back}/></div>
+  <Diagram out={out} back={back}/>
 }
 
 view NoEstimate(reasons: [Text], children: view()) {

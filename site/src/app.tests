@@ -66,7 +66,7 @@ test "a blank or half-typed field doesn't leave the last answer showing" {
 
 test "choosing an airport fills in its figures, and a reload keeps them" {
   tab = open_tab("/")
-  tab.type("To", "Mumbai (BOM)")
+  tab.type("To", "Mumbai")
   tab.reload()
   expect (tab.value("Distance"), tab.value("Diversion from Mumbai")) == ("1140", "440")
   expect are_near(tab.texts(css("[data-leg=home] .cargo")), [288])

@@ -1,5 +1,4 @@
 .leg { display: flex; flex-direction: column; gap: 0.75rem }
-header { display: flex; flex-wrap: wrap; align-items: baseline; justify-content: space-between; gap: 0 1rem }
 h2 { font-family: var(--font-sans); font-size: 1.05rem; font-weight: 700; letter-spacing: 0.05em }
 h3 { font-family: var(--font-sans); font-size: 0.95rem; font-weight: 700 }
 .conditions { font-size: 0.82rem; color: var(--muted-foreground) }

@@ -10,7 +10,7 @@ import ./words { number }
 pub view LegCard(leg: Leg) {
   <article class="panel leg" data-leg={leg.start}>
     <header>
-      <h2>"{leg.from.code} → {leg.to.code}"</h2>
+      <h2>{leg.name()}</h2>
       <p class="conditions">
         "{number(leg.runway.temperature)} °C at {leg.from.city}, {words.wind(leg.flight.tailwind)}"
       </p>

@@ -28,6 +28,11 @@ pub fn Load.weight(self, sheet: Sheet) -> Int { @passengers * passenger_weight(s
 
 pub fn full_load(sheet: Sheet) -> Load { Load { passengers: sheet.seats, cargo: sheet.hold } }
 
+// The most that the aircraft could carry if it needed no fuel.
+pub fn most_payload(sheet: Sheet) -> Int {
+  min(full_load(sheet).weight(sheet), sheet.max_zero_fuel - sheet.empty)
+}
+
 pub fn plan(aircraft: Aircraft, flight: Flight) -> Outcome {
   proved require covers(aircraft, flight)
   claim if result is :flies(made) { is_safe(made, aircraft, flight) }

@@ -29,7 +29,7 @@ view StopFields(end: End, label: Str) {
         on.change={desk.choose(end, value)}
       >
         for airport in Airport.all {
-          <option value={airport.name}>"{airport.city} ({airport.code})"</option>
+          <option value={airport.name}>{airport.city}</option>
         }
       </select>
     </label>

@@ -21,6 +21,8 @@ pub type Leg {
   claim @flight.runway == @runway and covers(@aircraft, @flight)
   claim if @outcome is :flies(made) { is_safe(made, @aircraft, @flight) }
 
+pub fn Leg.name(self) -> Text { "{@from.code} → {@to.code}" }
+
 pub type Warning = unreadable(Field) | outside(Field, value: Int, covered: Span)
 
 pub type Study =

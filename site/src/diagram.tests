@@ -1,0 +1,79 @@
+import test_tabs { BrowserTab, css, open_blank_tab, open_tab }
+import ./reading { are_near }
+
+with test_tabs
+
+// The points of a line, in kilometres and kilograms. The axes reach 6,000 km and 23,200 kg.
+fn points_of(tab: BrowserTab, selector: Str) -> List<(F64, F64)> {
+  text = tab.attribute(css(selector), "points") else panic("the line has no points")
+  text.split(' ').list().map(pair => {
+    (x, some(y)) = pair.cut(',') else panic("a point has two parts")
+    (60.0 * (x.to_float() else panic("x")), 232.0 * (100.0 - (y.to_float() else panic("y"))))
+  })
+}
+
+fn payload_on(line: [(F64, F64)], distance: F64) -> F64 {
+  after = line.find_where(point => point.0 >= distance) else panic("the line ends too soon")
+  (left, right) = (line[after - 1], line[after])
+  left.1 + (right.1 - left.1) * (distance - left.0) / (right.0 - left.0)
+}
+
+fn passes_through(tab: BrowserTab, selector: Str, distance: F64, payload: F64) -> Bool {
+  (payload_on(points_of(tab, selector), distance) - payload).abs() < 60.0
+}
+
+test "each line is drawn from its own conditions" {
+  tab = open_tab("/")
+  expect passes_through(tab, ".band[data-limit=takeoff] polyline", 2230.0, 14_737.0)
+  expect passes_through(tab, ".band[data-limit=tanks] polyline", 4300.0, 1534.0)
+  expect passes_through(tab, "polyline.other", 4300.0, 7004.0)
+  expect passes_through(tab, "polyline.ideal", 3000.0, 17_833.0)
+  expect tab.texts(css(".band-key")) == ["Zero-fuel weight", "Takeoff weight", "Tank capacity"]
+}
+
+test "the lines follow the conditions, and the direction that's chosen" {
+  tab = open_tab("/")
+  tab.type("Wind on the way out", "40")
+  expect passes_through(tab, ".band[data-limit=takeoff] polyline", 2230.0, 15_375.0)
+  tab.click(css("button", text: "TRV → DEL"))
+  expect passes_through(tab, "polyline.other", 2230.0, 15_375.0)
+  expect tab.texts(css(".marker b")) == ["TRV → DEL"]
+    and tab.texts(css(".other-key")) == ["DEL → TRV"]
+}
+
+test "the route's dot and the full cabin's line are where the axes say" {
+  tab = open_tab("/")
+  expect are_near(tab.texts(css(".marker span")), [14_737])
+  (plot, dot) = (tab.bounding_box(css(".plot")), tab.bounding_box(css(".marker.featured")))
+  kilograms = 23_200.0 / plot.height
+  expect ((dot.x + dot.width / 2.0 - plot.x) / plot.width * 6000.0 - 2230.0).abs() < 15.0
+  expect ((plot.y + plot.height - dot.y - dot.height / 2.0) * kilograms - 14_737.0).abs() < 150.0
+  cabin = tab.bounding_box(css(".full-cabin"))
+  expect ((plot.y + plot.height - cabin.y) * kilograms - 17_100.0).abs() < 150.0
+}
+
+test "dragging sets the distance, stays inside the table, and stops when it's let go" {
+  tab = open_tab("/")
+  tab.resize(1366, 1100)
+  width = tab.bounding_box(css(".plot")).width
+  tab.point_at(css(".plot"), width / 2.0, 50.0)
+  expect tab.value("Distance") == "2230"
+  tab.pointer_down()
+  expect tab.value("Distance") == "3000"
+  tab.point_at(css(".plot"), 1.0, 50.0)
+  expect tab.value("Distance") == "200"
+  tab.pointer_up()
+  tab.point_at(css(".plot"), width / 2.0, 50.0)
+  expect tab.value("Distance") == "200"
+}
+
+test "scrolling past the diagram with a finger leaves the distance alone" {
+  tab = open_blank_tab()
+  tab.add_touch_screen()
+  tab.resize(390, 800)
+  tab.visit("/")
+  tab.finger_down(css(".plot"), 200.0, 200.0)
+  tab.finger_move(css(".plot"), 200.0, 100.0)
+  tab.finger_up()
+  expect tab.value("Distance") == "2230"
+}
