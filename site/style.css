@@ -44,6 +44,8 @@ body > footer { padding: 0 1.25rem 2rem; font-size: 0.82rem; color: var(--muted-
 section.panel > header { align-items: start; margin-bottom: 0.75rem }
 section.panel > header h2 { font-size: 1.3rem; font-weight: 700 }
 section.panel > header p { margin: 0; font-size: 0.85rem; color: var(--muted-foreground) }
+.panel .pair { gap: 1.25rem 3.3rem }
+.panel .pair h3 { margin-bottom: 0.4rem; font-family: var(--font-sans); font-size: 0.82rem; font-weight: 700; letter-spacing: 0.05em }
 
 /* An entry in a legend, whose swatch has the color --key. */
 .key { font-size: 0.78rem; color: var(--muted-foreground); white-space: nowrap }

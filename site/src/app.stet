@@ -1,9 +1,11 @@
 import icons { Icon }
+import widgets/tooltips
 import ./desk
 import ./diagram { Diagram }
 import ./leg_card { LegCard }
 import ./route_form { RouteForm }
 import ./study { Leg }
+import ./what_if_panels { CostsPanel, HeatPanel }
 import ./words
 
 view Page() {
@@ -20,6 +22,7 @@ view Page() {
   <footer>
     "The Sarus 180 is invented, and the airports' figures are approximate. Don't plan a real flight with this."
   </footer>
+  <tooltips.Tooltips delay={50ms}/>
 }
 
 view Findings() {
@@ -39,6 +42,8 @@ view Findings() {
 view Estimate(out: Leg, back: Leg) {
   <div class="pair"><LegCard leg={out}/><LegCard leg={back}/></div>
   <Diagram out={out} back={back}/>
+  <CostsPanel legs={[out, back]}/>
+  <HeatPanel legs={[out, back]}/>
 }
 
 view NoEstimate(reasons: [Text], children: view()) {

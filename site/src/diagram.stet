@@ -37,7 +37,7 @@ view Chart(leg: Leg, other: Leg) {
   live aircraft = leg.aircraft
   live scale = Scale {
     across: Axis { most: @aircraft.sheet.longest_route },
-    up: Axis { most: (most_payload(@aircraft.sheet) * 116).ceil_div(100) },
+    up: Axis { most: max(most_payload(@aircraft) * 116 / 100, 100) },
   }
 
   // With the distance left out, the lines aren't traced again while it's being dragged.

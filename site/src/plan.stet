@@ -26,11 +26,12 @@ pub fn passenger_weight(sheet: Sheet) -> Int { sheet.person + sheet.bags }
 
 pub fn Load.weight(self, sheet: Sheet) -> Int { @passengers * passenger_weight(sheet) + @cargo }
 
-pub fn full_load(sheet: Sheet) -> Load { Load { passengers: sheet.seats, cargo: sheet.hold } }
+fn full_load(sheet: Sheet) -> Load { Load { passengers: sheet.seats, cargo: sheet.hold } }
 
 // The most that the aircraft could carry if it needed no fuel.
-pub fn most_payload(sheet: Sheet) -> Int {
-  min(full_load(sheet).weight(sheet), sheet.max_zero_fuel - sheet.empty)
+pub fn most_payload(aircraft: Aircraft) -> Int {
+  sheet = aircraft.sheet
+  board(aircraft, sheet.max_zero_fuel - sheet.empty).weight(sheet)
 }
 
 pub fn plan(aircraft: Aircraft, flight: Flight) -> Outcome {
