@@ -2,7 +2,9 @@ import icons { Icon }
 import widgets/tooltips
 import ./desk
 import ./diagram { Diagram }
+import ./fuel_panel { FuelPanel }
 import ./leg_card { LegCard }
+import ./limits_panel { LimitsPanel }
 import ./route_form { RouteForm }
 import ./study { Leg }
 import ./what_if_panels { CostsPanel, HeatPanel }
@@ -44,6 +46,7 @@ view Estimate(out: Leg, back: Leg) {
   <Diagram out={out} back={back}/>
   <CostsPanel legs={[out, back]}/>
   <HeatPanel legs={[out, back]}/>
+  <div class="pair"><FuelPanel out={out} back={back}/><LimitsPanel legs={[out, back]}/></div>
 }
 
 view NoEstimate(reasons: [Text], children: view()) {

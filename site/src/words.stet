@@ -9,6 +9,11 @@ pub fn number(value: Int) -> Text { value.with_commas().replace("-", "−") }
 
 pub fn kg(weight: Int) -> Text { "{number(weight)} kg" }
 
+pub fn duration(seconds: Int) -> Text {
+  minutes = (seconds + 30) / 60
+  if minutes < 60 { "{minutes} min" } else { "{minutes / 60} h {minutes % 60} min" }
+}
+
 pub fn wind(tailwind: Int) -> Text {
   if tailwind == 0 { return "still air" }
   "{tailwind.abs()} km/h {if tailwind > 0 { "tailwind" } else { "headwind" }}"
