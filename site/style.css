@@ -35,9 +35,13 @@ body > footer { padding: 0 1.25rem 2rem; font-size: 0.82rem; color: var(--muted-
 .masthead h1 { font-size: 1.75rem; font-weight: 700; line-height: 1.15 }
 .masthead i { font-weight: 400; color: #ffbd80 }
 .masthead p { margin: 0; font-size: 0.88rem; color: #d3dbee }
+.masthead [role="tablist"] { gap: 0.15rem; padding: 0.2rem; border: 0; border-radius: 2rem; background: #0b173355; box-shadow: none }
+.masthead [role="tab"] { min-height: 2rem; margin: 0; padding: 0 1rem; border: 0; border-radius: 2rem; box-shadow: none; color: white; font-weight: 600 }
+.masthead [role="tab"][aria-selected="true"] { background: white; color: #0f2247 }
+.masthead [role="tab"]:focus-visible { outline: 2px solid #ffbd80; outline-offset: 1px }
 
 .desk { display: grid; grid-template-columns: 18.5rem minmax(0, 1fr); gap: 1rem; align-items: start; max-width: 86rem; margin: auto; padding: 1rem 1.25rem 1.5rem }
-.results { display: grid; grid-template-columns: minmax(0, 1fr); gap: 1rem }
+.results { display: grid; grid-template-columns: minmax(0, 1fr); gap: 1rem; padding: 0 }
 .pair { display: grid; grid-template-columns: repeat(2, minmax(0, 1fr)); gap: 1rem }
 .panel { padding: 1rem 1.15rem; border: 1px solid var(--border); border-radius: var(--panel-radius); background: var(--card) }
 .panel > header { display: flex; flex-wrap: wrap; align-items: baseline; justify-content: space-between; gap: 0.3rem 1rem }

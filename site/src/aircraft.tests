@@ -11,7 +11,7 @@ expect Aircraft.of(sarus) is not none
 
 test "each figure is held to its range" {
   figure = each(Figure.all)
-  value = each(figure.least - 1, figure.most + 1, Int.max_value())
+  value = each(figure.least - 1, figure.most + 1, 1_000_000)
   expect faults_after(it => it.set(figure, value)).has(:out_of_range(figure))
 }
 

@@ -1,4 +1,5 @@
 import icons { Icon }
+import widgets/tabs
 import widgets/tooltips
 import ./desk
 import ./diagram { Diagram }
@@ -6,9 +7,17 @@ import ./fuel_panel { FuelPanel }
 import ./leg_card { LegCard }
 import ./limits_panel { LimitsPanel }
 import ./route_form { RouteForm }
+import ./sheet_editor { SheetEditor }
 import ./study { Leg }
 import ./what_if_panels { CostsPanel, HeatPanel }
 import ./words
+
+table Screen | label: Str {
+  route      | "Route study"
+  aircraft   | "Aircraft table"
+}
+
+var screen = Screen.route
 
 view Page() {
   <header class="masthead">
@@ -16,10 +25,24 @@ view Page() {
       <h1>"Passengers " <i>"or"</i> " Fuel"</h1>
       <p>"What distance, wind and a hot runway leave for the Sarus 180 to carry"</p>
     </hgroup>
+    <tabs.Tabs
+      id="screens"
+      aria-label="Screens"
+      items={Screen.all}
+      selected={@screen}
+      on.select={@screen = value}
+    >
+      view label(tab) { {tab.label} }
+    </tabs.Tabs>
   </header>
   <main class="desk">
     <RouteForm/>
-    <div class="results"><Findings/></div>
+    <tabs.Panel id="screens" class="results">
+      match @screen {
+        :route => <Findings/>
+        :aircraft => <SheetEditor/>
+      }
+    </tabs.Panel>
   </main>
   <footer>
     "The Sarus 180 is invented, and the airports' figures are approximate. Don't plan a real flight with this."
@@ -57,5 +80,6 @@ view NoEstimate(reasons: [Text], children: view()) {
     <ul>
       for reason in reasons { <li>{reason}</li> }
     </ul>
+    <button on.click={@screen = :aircraft}>"Open the aircraft table"</button>
   </section>
 }

@@ -70,7 +70,7 @@ pub fn Route.text(self, field: Field) -> edit Text {
 pub fn Route.number(self, field: Field) -> Int? { whole_number(@text(field)) }
 
 // A comma is only accepted between thousands, since "42,5" isn't meant as 425.
-fn whole_number(typed: Str) -> Int? {
+pub fn whole_number(typed: Str) -> Int? {
   text = typed.trim().replace("−", "-")
   number = try text.replace(",", "").to_int()
   if text.has(',') and text != number.with_commas() { none } else { number }

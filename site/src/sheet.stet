@@ -7,24 +7,24 @@ import ./curve { Entry, Point }
 pub data RunwayRow { temperature: Entry, sea_level: Entry, at_1000: Entry, at_2000: Entry }
 
 pub data Sheet {
-  empty: Int,
-  max_zero_fuel: Int,
-  max_landing: Int,
-  max_takeoff: Int,
-  tanks: Int,
-  seats: Int,
-  person: Int,
-  bags: Int,
-  hold: Int,
-  speed: Int,
-  climb_minutes: Int,
-  taxi: Int,
-  contingency_percent: Int,
-  reserve_minutes: Int,
-  shortest_route: Int,
-  longest_route: Int,
-  longest_diversion: Int,
-  strongest_wind: Int,
+  empty: Entry,
+  max_zero_fuel: Entry,
+  max_landing: Entry,
+  max_takeoff: Entry,
+  tanks: Entry,
+  seats: Entry,
+  person: Entry,
+  bags: Entry,
+  hold: Entry,
+  speed: Entry,
+  climb_minutes: Entry,
+  taxi: Entry,
+  contingency_percent: Entry,
+  reserve_minutes: Entry,
+  shortest_route: Entry,
+  longest_route: Entry,
+  longest_diversion: Entry,
+  strongest_wind: Entry,
   // Each x is a weight, and its y is the fuel that's burned in an hour at that weight.
   burn: List<Point>,
   runway: List<RunwayRow>,
@@ -57,7 +57,7 @@ pub table Figure      | label: Str                    | unit: Str | least: Int |
   strongest_wind      | "Strongest wind"              | "km/h"    | 0          | 300
 }
 
-pub fn Sheet.get(self, figure: Figure) -> Int {
+pub fn Sheet.get(self, figure: Figure) -> Entry {
   match figure {
     :empty => @empty
     :max_zero_fuel => @max_zero_fuel
@@ -80,7 +80,7 @@ pub fn Sheet.get(self, figure: Figure) -> Int {
   }
 }
 
-pub fn Sheet.set(edit self, figure: Figure, value: Int) {
+pub fn Sheet.set(edit self, figure: Figure, value: Entry) {
   claim @get(figure) == value
   claim every other: Figure { other == figure or @get(other) == (old self).get(other) }
 

@@ -93,6 +93,7 @@ view HeatBar(leg: Leg, degree: Degree) {
 
   <div
     class="bar"
+    role="presentation"
     class.current={degree.temperature == leg.runway.temperature}
     data-tip="{temperature}: {carried}"
     on.click={desk.enter(:temperature(leg.start), "{degree.temperature}")}

@@ -1,0 +1,25 @@
+.effect { position: sticky; top: 0.5rem; z-index: 5; padding-block: 0.65rem; box-shadow: 0 4px 14px #0001 }
+.legs { display: grid; grid-template-columns: repeat(auto-fit, minmax(17rem, 1fr)); gap: 0.4rem 1rem }
+.effect p { display: grid; margin: 0 }
+.effect b { margin-right: 0.4rem }
+.effect small { font-size: 0.85rem; font-weight: 600; color: var(--limit, var(--success)) }
+.stuck { --limit: var(--destructive) }
+
+.grids { display: grid; grid-template-columns: minmax(0, 4fr) minmax(0, 5fr); gap: 0 2.5rem }
+h3 { margin-block: 0.6rem 0.4rem; font-size: 0.95rem; font-weight: 700 }
+.grids :global(table) { width: 100%; min-width: 0 }
+.grids :global(:is(th, td)) { height: 2.2rem; padding: 0 0.6rem }
+.grids :global(:is(.runway, .burn) td:first-child) { background: var(--muted) }
+.grids p { margin-top: 0.75rem; font-size: 0.85rem }
+.grids h3:not(:first-child) { margin-top: 1.4rem }
+
+@media (max-width: 56rem) {
+  .grids { grid-template-columns: minmax(0, 1fr) }
+}
+
+/* A grid scrolls fully into view when it's first clicked, which would put another row under the
+   second half of a double click. With this margin, it counts as being in view already. */
+.grids :global([role="grid"]:hover) { scroll-margin-block: -100vh }
+@media (hover: none) {
+  .grids :global([role="grid"]) { scroll-margin-block: -100vh }
+}

@@ -1,0 +1,103 @@
+import test_tabs { BrowserTab, css, open_tab }
+import ./reading { seats, warnings }
+
+with test_tabs
+
+fn open_editor() -> BrowserTab {
+  tab = open_tab("/")
+  tab.click("Aircraft table")
+  tab
+}
+
+fn edit_cell(tab: BrowserTab, selector: Str, shown: Str, typed: Str) {
+  tab.double_click(css(selector, text: shown))
+  tab.type(css(".grids input"), typed)
+  tab.press("enter")
+}
+
+fn effect(tab: BrowserTab) -> List<Text> { tab.texts(css(".effect span")) }
+fn notes(tab: BrowserTab) -> List<Text> { tab.texts(css(".effect small")) }
+
+test "a changed figure changes the plan at once, and outlasts a reload" {
+  tab = open_editor()
+  edit_cell(tab, "[data-figure=bags]", "20", "25")
+
+  // 14,737 kg is 147 passengers of 100 kg.
+  expect effect(tab)[0].starts_with("DEL → TRV 147 seats")
+  expect effect(tab)[1] == "TRV → DEL 180 seats, 2,000 kg of cargo"
+  tab.reload()
+  expect seats(tab) == ["147 of 180 seats", "180 of 180 seats"]
+}
+
+test "the runway and burn tables feed the plan" {
+  tab = open_editor()
+  edit_cell(tab, ".runway b", "66,800", "69,000")
+
+  // The runway then allows 67,445 kg.
+  expect effect(tab)[0].starts_with("DEL → TRV 167 seats")
+  edit_cell(tab, ".burn b", "2,760", "3100")
+  expect effect(tab)[0].starts_with("DEL → TRV 164 seats")
+}
+
+test "a table that makes no sense gives no estimate, on either screen" {
+  tab = open_editor()
+  edit_cell(tab, "[data-figure=reserve_minutes]", "30", "0")
+  expect notes(tab) == ["“Final reserve” has to be from 30 to 120 min."] and effect(tab) == []
+  tab.click("Route study")
+  expect warnings(tab) == ["“Final reserve” has to be from 30 to 120 min."] and seats(tab) == []
+  tab.click("Open the aircraft table")
+  tab.click("Undo")
+  expect notes(tab) == ["Limited by takeoff weight", "Limited by zero-fuel weight"]
+}
+
+test "what isn't a whole number never reaches the table" {
+  tab = open_editor()
+  edit_cell(tab, ".burn b", "2,760", each("lots", "", "27.5", "99999999"))
+  tab.press("escape")
+  expect tab.is_visible(css(".burn b", text: "2,760")) and tab.is_disabled("Undo")
+}
+
+test "a copied row widens the table once it's been changed" {
+  tab = open_editor()
+  tab.type("Temperature at Delhi", "52")
+  expect notes(tab) == ["Temperature at Delhi is 52 °C, but the table covers 0 to 50 °C."]
+  tab.click(css(".runway b", text: "63,800"))
+  tab.click("Copy the 50 °C row")
+  expect notes(tab) == ["Each row of the runway table has to be hotter than the last."]
+  tab.click(css(".runway tr[aria-rowindex='9'] b", text: "50"))
+  tab.paste(css(".runway [role=grid]"), "55\t60000\t55000\t50000")
+  tab.click("Route study")
+
+  // At 237 m, the rows for 50 °C and 55 °C give 62,615 and 58,815.
+  expect tab.has_text(css("[data-leg=home] .verdict"), "the runway allows 61,095 kg")
+}
+
+test "removing rows narrows the table, down to its last two" {
+  tab = open_editor()
+  for temperature in [0, 15, 30, 35, 40] { tab.click("Remove the {temperature} °C row") }
+  expect tab.is_disabled("Remove the 45 °C row")
+  expect notes(tab)[0] == "Temperature at Delhi is 44 °C, but the table covers 45 to 50 °C."
+  tab.click("Remove the 40,000 kg row")
+  expect notes(tab)
+    == ["The burn table has to reach from the empty weight to the maximum takeoff weight."]
+}
+
+test "restoring the original can itself be undone and redone" {
+  tab = open_editor()
+  expect tab.is_disabled("Restore the original")
+  edit_cell(tab, "[data-figure=seats]", "180", "150")
+  tab.click("Restore the original")
+  expect tab.texts(css("[data-figure=seats]")) == ["180"]
+  tab.click("Undo")
+  expect tab.texts(css("[data-figure=seats]")) == ["150"]
+  tab.click("Redo")
+  expect tab.texts(css("[data-figure=seats]")) == ["180"]
+}
+
+test "Undo can't erase what another tab has changed" {
+  (first, second) = (open_editor(), open_editor())
+  edit_cell(first, "[data-figure=seats]", "180", "150")
+  edit_cell(second, "[data-figure=bags]", "20", "25")
+  expect first.texts(css("[data-figure=seats], [data-figure=bags]")) == ["150", "25"]
+  expect first.is_disabled("Undo") and not second.is_disabled("Undo")
+}

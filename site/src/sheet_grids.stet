@@ -1,0 +1,101 @@
+// The sheet's three tables, as spreadsheet grids.
+import icons { Icon }
+import extra/data_table { Column }
+import extra/data_table/grid
+import ./aircraft { is_in_range }
+import ./desk
+import ./sheet_lines { burn_lines, figure_lines, runway_lines }
+
+fn numbers(field: Str, label: Str, width: data_table.Width? = none) -> Column {
+  data_table.column(field, label, sortable: false, width: width, numeric: true)
+}
+
+pub view FiguresGrid() {
+  live columns = [
+    data_table.column("figure", "Figure", sortable: false),
+    numbers("value", "Value", width: 84),
+    data_table.column("unit", "Unit", width: 56, has_data: false),
+  ]
+  live table =
+    data_table.table(figure_lines(desk.sheet), line => line.figure.name, @columns, is_paged: false)
+  live cursor = grid.cursor(
+    @table,
+    can_edit: (_, field) => field == "value",
+    on.edit: desk.change_sheet(it => {
+      for change in value { it.set(change.after.figure, change.after.value.number) }
+    }),
+  )
+
+  <grid.Grid table={@table} cursor={@cursor} label="Weights and figures">
+    view cell(line, field) {
+      match field {
+        "figure" => "{line.figure.label}"
+        "unit" => <span class="muted">{line.figure.unit}</span>
+        else => <b
+          data-figure={line.figure}
+          class.danger={not is_in_range(desk.sheet, line.figure)}
+        >
+          "{line.value}"
+        </b>
+      }
+    }
+  </grid.Grid>
+}
+
+pub view RunwayGrid() {
+  live columns = [
+    numbers("temperature", "°C"), numbers("sea_level", "Sea level"), numbers("at_1000", "1,000 m"),
+    numbers("at_2000", "2,000 m"),
+  ]
+  live lines = runway_lines(desk.sheet.runway)
+  live table = data_table.table(@lines, line => "{line.position}", @columns, is_paged: false)
+  live cursor = grid.cursor(@table, can_edit: (_, _) => true, on.edit: desk.change_sheet(it => {
+    for change in value { it.runway[change.after.position] = change.after.row() }
+  }))
+
+  <grid.Grid table={@table} cursor={@cursor} label="Runway table" class="runway">
+    view cell(line, field) { <b>{@table.cell_text(line, field)}</b> }
+  </grid.Grid>
+  if @cursor.cell is some(current) and @lines.get(current.line) is some(line) {
+    <RowButtons
+      name="{line.temperature} °C"
+      rows={@lines.size}
+      on.duplicate={desk.change_sheet(it => it.runway.insert(line.position, line.row()))}
+      on.remove={desk.change_sheet(it => _ = it.runway.remove(line.position))}
+    />
+  }
+}
+
+pub view BurnGrid() {
+  live columns = [numbers("weight", "Weight, kg"), numbers("burn", "Burn, kg an hour")]
+  live lines = burn_lines(desk.sheet.burn)
+  live table = data_table.table(@lines, line => "{line.position}", @columns, is_paged: false)
+  live cursor = grid.cursor(@table, can_edit: (_, _) => true, on.edit: desk.change_sheet(it => {
+    for change in value { it.burn[change.after.position] = change.after.row() }
+  }))
+
+  <grid.Grid table={@table} cursor={@cursor} label="Burn table" class="burn">
+    view cell(line, field) { <b>{@table.cell_text(line, field)}</b> }
+  </grid.Grid>
+  if @cursor.cell is some(current) and @lines.get(current.line) is some(line) {
+    <RowButtons
+      name="{line.weight} kg"
+      rows={@lines.size}
+      on.duplicate={desk.change_sheet(it => it.burn.insert(line.position, line.row()))}
+      on.remove={desk.change_sheet(it => _ = it.burn.remove(line.position))}
+    />
+  }
+}
+
+// These act on the row that the cursor is in. A new row is a copy, so that the page never makes up
+// figures for conditions that the table didn't cover.
+view RowButtons(name: Str, rows: Int, on.duplicate, on.remove) {
+  <div class="row">
+    <button class="ghost small" on.click={on.duplicate()}>
+      <Icon name={icons.copy_plus}/>"Copy the {name} row"
+    </button>
+    <button class="ghost small" disabled={rows <= 2} on.click={on.remove()}>
+      <Icon name={icons.trash_2}/>"Remove the {name} row"
+    </button>
+  </div>
+}
