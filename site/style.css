@@ -61,9 +61,9 @@ section.panel > header p { margin: 0; font-size: 0.85rem; color: var(--muted-for
 .no-estimate ul { display: grid; gap: 0.4rem; margin: 0.5rem 0; padding: 0; list-style: none }
 .no-estimate li { padding: 0.55rem 1rem; border-radius: var(--radius); background: var(--warning-soft); font-weight: 600 }
 
-/* The form stays in view beside the results, if the window is tall enough for all of it. */
-@media (min-width: 68.01rem) and (min-height: 42rem) {
-  .desk > aside { position: sticky; top: 1rem }
+/* The form stays in view beside the results. */
+@media (min-width: 68.01rem) {
+  .desk > aside { position: sticky; top: 1rem; max-height: calc(100dvh - 2rem); overflow-y: auto }
 }
 
 @media (max-width: 68rem) {

@@ -1,5 +1,6 @@
 import icons { Icon }
 import widgets/tabs
+import widgets/toasts
 import widgets/tooltips
 import ./desk
 import ./diagram { Diagram }
@@ -47,6 +48,7 @@ view Page() {
   <footer>
     "The Sarus 180 is invented, and the airports' figures are approximate. Don't plan a real flight with this."
   </footer>
+  <toasts.ToastList/>
   <tooltips.Tooltips delay={50ms}/>
 }
 

@@ -23,6 +23,8 @@ pub fn enter(field: Field, text: Str) { @saved_route.change(it => it.text(field)
 
 pub fn choose(end: End, airport: Airport) { @saved_route.change(it => it.choose(end, airport)) }
 
+pub fn replace_route(next: Route) { @saved_route.set(next) }
+
 pub fn change_sheet(change: fn(edit Sheet)) {
   var changed = copy @sheet
   @history.change(edit changed, change)

@@ -1,5 +1,6 @@
 import ./airports { Airport }
 import ./desk
+import ./examples { Examples }
 import ./flight { span_of }
 import ./route { End, Field, condition_of }
 import ./study { warning_for }
@@ -16,6 +17,7 @@ pub view RouteForm() {
       <Slider field={:wind} step={5}/>
       <p class="ends" aria-hidden="true"><span>"− headwind"</span><span>"tailwind +"</span></p>
     </section>
+    <Examples/>
   </aside>
 }
 
