@@ -4,6 +4,7 @@
 
 :root {
   --font-heading: "Iowan Old Style", "Palatino Linotype", Palatino, Georgia, "Liberation Serif", serif;
+  scroll-padding-top: 6rem;
   --panel-radius: 14px;
   --passengers: light-dark(#1f4e9c, #8ab4f8);
   --cargo: light-dark(#946200, #e6b94f);
@@ -41,7 +42,7 @@ body > footer { padding: 0 1.25rem 2rem; font-size: 0.82rem; color: var(--muted-
 .masthead [role="tab"]:focus-visible { outline: 2px solid #ffbd80; outline-offset: 1px }
 
 .desk { display: grid; grid-template-columns: 18.5rem minmax(0, 1fr); gap: 1rem; align-items: start; max-width: 86rem; margin: auto; padding: 1rem 1.25rem 1.5rem }
-.results { display: grid; grid-template-columns: minmax(0, 1fr); gap: 1rem; padding: 0 }
+.results { display: flex; flex-direction: column; gap: 1rem; padding: 0 }
 .pair { display: grid; grid-template-columns: repeat(2, minmax(0, 1fr)); gap: 1rem }
 .panel { padding: 1rem 1.15rem; border: 1px solid var(--border); border-radius: var(--panel-radius); background: var(--card) }
 .panel > header { display: flex; flex-wrap: wrap; align-items: baseline; justify-content: space-between; gap: 0.3rem 1rem }
@@ -61,13 +62,16 @@ section.panel > header p { margin: 0; font-size: 0.85rem; color: var(--muted-for
 .no-estimate ul { display: grid; gap: 0.4rem; margin: 0.5rem 0; padding: 0; list-style: none }
 .no-estimate li { padding: 0.55rem 1rem; border-radius: var(--radius); background: var(--warning-soft); font-weight: 600 }
 
-/* The form stays in view beside the results. */
+/* The form stays in view beside the results. Where it has to go above them, it has a summary. */
+.controls { display: flex; flex-direction: column; gap: 0.6rem }
 @media (min-width: 68.01rem) {
-  .desk > aside { position: sticky; top: 1rem; max-height: calc(100dvh - 2rem); overflow-y: auto }
+  .controls { position: sticky; top: 1rem; max-height: calc(100dvh - 2rem); overflow-y: auto }
+  .controls .effect { display: none }
 }
 
 @media (max-width: 68rem) {
   .desk { grid-template-columns: minmax(0, 1fr) }
+  .desk[data-screen="aircraft"] .controls { order: 1 }
 }
 
 @media (max-width: 44rem) {

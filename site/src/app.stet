@@ -4,6 +4,7 @@ import widgets/toasts
 import widgets/tooltips
 import ./desk
 import ./diagram { Diagram }
+import ./effect { Effect }
 import ./fuel_panel { FuelPanel }
 import ./leg_card { LegCard }
 import ./limits_panel { LimitsPanel }
@@ -36,8 +37,11 @@ view Page() {
       view label(tab) { {tab.label} }
     </tabs.Tabs>
   </header>
-  <main class="desk">
-    <RouteForm/>
+  <main class="desk" data-screen={@screen}>
+    <div class="controls">
+      if @screen == :route { <Effect/> }
+      <RouteForm/>
+    </div>
     <tabs.Panel id="screens" class="results">
       match @screen {
         :route => <Findings/>

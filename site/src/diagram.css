@@ -20,7 +20,7 @@ polyline { fill: none; stroke-linejoin: round; stroke-linecap: round; vector-eff
 .marker.featured { width: 1.1rem; height: 1.1rem; border: 3px solid var(--card); background: var(--limit, var(--success)); box-shadow: 0 0 0 1.5px var(--limit, var(--success)) }
 .marker p { position: absolute; top: 1rem; right: 1rem; display: grid; padding: 0.2rem 0.55rem; border: 1px solid var(--border); border-radius: var(--radius); background: var(--card); box-shadow: 0 2px 8px #0002; color: var(--foreground); white-space: nowrap }
 .marker.near-axis p { top: 1.8rem; right: auto; left: 1rem }
-.marker.low p { top: auto; bottom: 1.1rem }
+.marker.low p { top: auto; right: auto; bottom: 1rem; left: 1rem }
 
 .legend { display: flex; flex-wrap: wrap; justify-content: center; gap: 0.2rem 1.2rem; margin-top: 0.6rem }
 .band-key { --key: var(--limit, var(--success)) }

@@ -128,7 +128,7 @@ view Marker(leg: Leg, scale: Scale, is_featured: Bool) {
     class="marker"
     class.featured={is_featured}
     class.near-axis={x < 35.0}
-    class.low={scale.y(made.payload) > 80.0}
+    class.low={scale.y(made.payload) > 75.0 and x < 80.0}
     data-limit={made.binding.first()}
     style.left="{x}%"
     style.top="{scale.y(made.payload)}%"

@@ -25,7 +25,7 @@ action open(example: Example) {
 
 pub view Examples() {
   <section class="examples" aria-label="Examples">
-    <h2>"Or try one of these"</h2>
+    <h2>"Examples"</h2>
     for example in Example.all {
       <button class="small" on.click={open(example)}>{example.label}</button>
     }

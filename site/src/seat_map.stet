@@ -67,7 +67,7 @@ pub view SeatMap(leg: Leg, made: Plan) {
     <figcaption>
       <span class="key people">"{taken} taken"</span>
       <span class="key unsold">"{sheet.seats - taken} left empty"</span>
-      <span class="key fuel">"tanks {made.fuel.total() * 100 / sheet.tanks}% full"</span>
+      <span class="key fuel">"tanks {(100.0 * fuel_share).to_fixed(0)}% full"</span>
     </figcaption>
   </figure>
 }

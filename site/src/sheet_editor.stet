@@ -1,21 +1,19 @@
 // The screen where the aircraft's table is edited, with the effect on the route kept in view.
 import icons { Icon }
 import ./desk
+import ./effect { Effect }
 import ./sheet { sarus }
 import ./sheet_grids { BurnGrid, FiguresGrid, RunwayGrid }
-import ./study { Leg }
-import ./verdict
-import ./words
 
 pub view SheetEditor() {
-  <div class="panel effect" role="status"><Effect/></div>
+  <Effect/>
   <section class="panel">
     <header>
       <hgroup>
         <h2>
           "The Sarus 180" if desk.sheet != sarus { ", with your changes" }
         </h2>
-        <p>"Double-click a number, or just type over it. You can paste from a spreadsheet too."</p>
+        <p>"Double-click or tap a number to change it. You can paste from a spreadsheet too."</p>
       </hgroup>
       <div class="row">
         <button class="ghost" disabled={not desk.history.can_undo()} on.click={desk.undo_change()}>
@@ -45,36 +43,4 @@ pub view SheetEditor() {
       </div>
     </div>
   </section>
-}
-
-view Effect() {
-  match desk.findings {
-    :estimated(out, back) => <div class="legs"><Summary leg={out}/><Summary leg={back}/></div>
-    :not_covered(warnings) => <Problems
-      reasons={warnings.map(it => words.warning(desk.route, it))}
-    />
-    :faulty_sheet(faults) => <Problems reasons={faults.map(words.fault)}/>
-  }
-}
-
-view Summary(leg: Leg) {
-  match leg.outcome {
-    :flies(made) => <p data-limit={made.binding.first()}>
-      <span>
-        <b>{leg.name()}</b>
-        " {made.load.passengers.with_noun("seat", "seats")}, {words.kg(made.load.cargo)} of cargo"
-      </span>
-      <small>{verdict.headline(made.binding)}</small>
-    </p>
-    :grounded(broken) => <p class="stuck">
-      <span><b>{leg.name()}</b>" It can't fly this, even empty"</span>
-      <small>{verdict.headline(broken)}</small>
-    </p>
-  }
-}
-
-view Problems(reasons: [Text]) {
-  <p class="stuck">
-    <b>"No estimate"</b> for reason in reasons { <small>{reason}</small> }
-  </p>
 }

@@ -1,4 +1,5 @@
 // The sheet's three tables, as spreadsheet grids.
+import fields
 import icons { Icon }
 import extra/data_table { Column }
 import extra/data_table/grid
@@ -8,6 +9,11 @@ import ./sheet_lines { burn_lines, figure_lines, runway_lines }
 
 fn numbers(field: Str, label: Str, width: data_table.Width? = none) -> Column {
   data_table.column(field, label, sortable: false, width: width, numeric: true)
+}
+
+// A phone has no double click and no keys to type over a cell with, so there one tap is enough.
+fn edit_if_tapped<T: fields.Fields + Owned + Copy>(cursor: grid.cursor<T>, event: PointerEvent) {
+  if event.touch and cursor.editing is none { _ = cursor.begin() }
 }
 
 pub view FiguresGrid() {
@@ -26,7 +32,13 @@ pub view FiguresGrid() {
     }),
   )
 
-  <grid.Grid table={@table} cursor={@cursor} label="Weights and figures">
+  <grid.Grid
+    table={@table}
+    cursor={@cursor}
+    role="presentation"
+    on.click={edit_if_tapped(@cursor, event)}
+    label="Weights and figures"
+  >
     view cell(line, field) {
       match field {
         "figure" => "{line.figure.label}"
@@ -53,7 +65,14 @@ pub view RunwayGrid() {
     for change in value { it.runway[change.after.position] = change.after.row() }
   }))
 
-  <grid.Grid table={@table} cursor={@cursor} label="Runway table" class="runway">
+  <grid.Grid
+    table={@table}
+    cursor={@cursor}
+    role="presentation"
+    on.click={edit_if_tapped(@cursor, event)}
+    label="Runway table"
+    class="runway"
+  >
     view cell(line, field) { <b>{@table.cell_text(line, field)}</b> }
   </grid.Grid>
   if @cursor.cell is some(current) and @lines.get(current.line) is some(line) {
@@ -74,7 +93,14 @@ pub view BurnGrid() {
     for change in value { it.burn[change.after.position] = change.after.row() }
   }))
 
-  <grid.Grid table={@table} cursor={@cursor} label="Burn table" class="burn">
+  <grid.Grid
+    table={@table}
+    cursor={@cursor}
+    role="presentation"
+    on.click={edit_if_tapped(@cursor, event)}
+    label="Burn table"
+    class="burn"
+  >
     view cell(line, field) { <b>{@table.cell_text(line, field)}</b> }
   </grid.Grid>
   if @cursor.cell is some(current) and @lines.get(current.line) is some(line) {
