@@ -8,6 +8,7 @@ import ./effect { Effect }
 import ./fuel_panel { FuelPanel }
 import ./leg_card { LegCard }
 import ./limits_panel { LimitsPanel }
+import ./method { Method }
 import ./route_form { RouteForm }
 import ./sheet_editor { SheetEditor }
 import ./study { Leg }
@@ -76,6 +77,7 @@ view Estimate(out: Leg, back: Leg) {
   <CostsPanel legs={[out, back]}/>
   <HeatPanel legs={[out, back]}/>
   <div class="pair"><FuelPanel out={out} back={back}/><LimitsPanel legs={[out, back]}/></div>
+  <Method/>
 }
 
 view NoEstimate(reasons: [Text], children: view()) {

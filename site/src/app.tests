@@ -89,3 +89,10 @@ test "the seat map has a square for every seat, and fills one for each passenger
   // 10,565 kg of fuel is 70% of 15,000.
   expect tab.texts(css("[data-leg=home] .key")) == ["155 taken", "25 left empty", "tanks 70% full"]
 }
+
+test "the method is there for whoever opens it" {
+  tab = open_tab("/")
+  expect not tab.is_visible("Start from the worst ending.")
+  tab.click("How the figures are worked out")
+  expect tab.is_visible("Start from the worst ending.")
+}
