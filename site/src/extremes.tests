@@ -1,0 +1,102 @@
+// Tables and saved data that are far from the usual ones.
+import json
+import test_tabs { css, open_tab }
+import ./aircraft { Aircraft }
+import ./curve { Point }
+import ./envelope
+import ./reading { seats, verdicts, warnings }
+import ./route { Route }
+import ./sheet { Figure, RunwayRow, Sheet, heaviest, sarus }
+import ./study { study }
+import ./what_if
+
+// Pushes each figure to one end of its range, unless that would be a fault.
+fn pushed(changes: [(Figure, Bool)]) -> Sheet {
+  var sheet = copy sarus
+  sheet.burn = [Point { x: 0, y: 1 }, Point { x: heaviest, y: 30_000 }]
+  for (figure, is_high) in changes {
+    var tried = copy sheet
+    tried.set(figure, if is_high { figure.most } else { figure.least })
+    if Aircraft.of(tried) is not none { sheet = tried }
+  }
+
+  sheet
+}
+
+test "with figures at the ends of their ranges, the charts still agree with the plan" (
+  changes: List<(Figure, Bool)>,
+) {
+  set_time_limit(2m)
+  :estimated(leg, _) = study(pushed(changes), Route.between(:delhi, :ahmedabad, 0)) else return
+  readings = envelope.trace(leg.aircraft, leg.flight).flat_map(stretch => stretch.readings)
+  :flies(made) = leg.outcome else {
+    expect readings.all(reading => reading.distance < leg.flight.distance)
+    return
+  }
+
+  for reading in readings {
+    if reading.distance <= leg.flight.distance { expect reading.payload >= made.payload }
+    if reading.distance >= leg.flight.distance { expect reading.payload <= made.payload }
+  }
+
+  costs = what_if.costs(leg)
+  expect costs.most >= costs.after_distance and costs.after_wind >= costs.after_runway
+  expect what_if.by_temperature(leg)[leg.runway.temperature].load == made.load
+}
+
+const giant = Sheet {
+  ..sarus,
+  empty: 280_000,
+  max_zero_fuel: 370_000,
+  max_landing: 400_000,
+  max_takeoff: heaviest,
+  tanks: heaviest,
+  seats: 600,
+  longest_route: 20_000,
+  burn: [Point { x: 0, y: 4000 }, Point { x: heaviest, y: 15_000 }],
+  runway: [-60, 60].map(temperature => RunwayRow {
+    temperature,
+    sea_level: heaviest,
+    at_1000: heaviest,
+    at_2000: 0,
+  }),
+}
+
+test "the page draws the largest aircraft, and one with no room for anyone" with test_tabs {
+  tab = open_tab("/")
+  tab.store(:local, "aircraft", json.encode(giant))
+  expect seats(tab) == ["600 of 600 seats", "600 of 600 seats"]
+  expect verdicts(tab) == ["No weight limit binds", "No weight limit binds"]
+  tab.store(:local, "aircraft", json.encode(Sheet {
+    ..sarus,
+    max_zero_fuel: 41_001,
+    seats: 1,
+    hold: 0,
+  }))
+
+  expect seats(tab) == ["0 of 1 seat", "0 of 1 seat"]
+  expect tab.count(css(".marker")) == 2 and not tab.screen().contains("NaN")
+}
+
+test "a saved table with no rows gives a warning, and can be restored" with test_tabs {
+  tab = open_tab("/")
+  tab.store(:local, "aircraft", json.encode(Sheet { ..sarus, runway: [] }))
+  expect warnings(tab).size == 1 and seats(tab) == []
+  tab.click("Open the aircraft table")
+  tab.click("Restore the original")
+  tab.click("Route study")
+  expect seats(tab)[0] == "155 of 180 seats"
+}
+
+test "saved data that can't be read leaves the first screen as it was" with test_tabs {
+  tab = open_tab("/")
+  tab.store(:local, each("route", "aircraft"), "[1, 2")
+  tab.reload()
+  expect seats(tab) == ["155 of 180 seats", "180 of 180 seats"]
+}
+
+test "random use never breaks the page" with test_tabs {
+  set_time_limit(3m)
+  tab = open_tab("/")
+  tab.run_random_steps(60)
+}
