@@ -79,6 +79,8 @@ fn at_elevation(row: RunwayRow, elevation: Int) -> curve.Entry {
 pub fn takeoff_limit(aircraft: Aircraft, flight: Flight) -> Int {
   proved require covers(aircraft, flight)
   claim result <= aircraft.sheet.max_takeoff
+  claim result == aircraft.sheet.max_takeoff
+    or (flight.runway is some(runway) and result == runway_limit(aircraft, runway))
   claim if flight.runway is some(runway) { result <= runway_limit(aircraft, runway) }
 
   runway = flight.runway else return aircraft.sheet.max_takeoff

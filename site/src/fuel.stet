@@ -17,7 +17,7 @@ pub data Times { trip: Size, contingency: Size, diversion: Size, final_reserve: 
 
 pub fn times(aircraft: Aircraft, flight: Flight) -> Times {
   proved require covers(aircraft, flight)
-  claim result.final_reserve >= hour / 2
+  claim result.final_reserve == aircraft.sheet.reserve_minutes * 60 >= hour / 2
   claim result.contingency * 100 >= result.trip * aircraft.sheet.contingency_percent
   claim result.trip * (aircraft.sheet.speed + flight.tailwind) >= flight.distance * hour
   claim result.diversion * (aircraft.sheet.speed - flight.tailwind.abs()) >= flight.diversion * hour

@@ -2,7 +2,6 @@
 import fields
 import extra/data_table
 import ./fuel { times, to_carry_fuel }
-import ./plan { Plan }
 import ./study { Leg }
 import ./words { kg }
 
@@ -51,8 +50,8 @@ pub view FuelPanel(out: Leg, back: Leg) {
 
 view Amount(leg: Leg, part: Part) {
   <span class="amount" data-part={part} data-leg={leg.start}>
-    if leg.outcome is :flies(made) {
-      <b>{kg(weight(part, leg, made))}</b>
+    if weight(part, leg) is some(kilograms) {
+      <b>{kg(kilograms)}</b>
       if seconds(part, leg) is some(time) { <small>{words.duration(time)}</small> }
     } else {
       <b>"–"</b>
@@ -60,7 +59,8 @@ view Amount(leg: Leg, part: Part) {
   </span>
 }
 
-fn weight(part: Part, leg: Leg, made: Plan) -> Int {
+fn weight(part: Part, leg: Leg) -> Int? {
+  :flies(made) = leg.outcome else return none
   match part {
     :taxi => made.fuel.taxi
     :trip => made.fuel.trip

@@ -39,6 +39,9 @@ pub fn Weights.over(self, allowed: Weights) -> List<Limit> {
 
 pub fn allowed_weights(aircraft: Aircraft, flight: Flight) -> Weights {
   proved require covers(aircraft, flight)
+  claim result.takeoff == takeoff_limit(aircraft, flight) and result.tanks == aircraft.sheet.tanks
+  claim result.landing == aircraft.sheet.max_landing
+  claim result.zero_fuel == aircraft.sheet.max_zero_fuel
 
   Weights {
     takeoff: takeoff_limit(aircraft, flight),

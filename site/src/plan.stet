@@ -39,6 +39,7 @@ pub fn plan(aircraft: Aircraft, flight: Flight) -> Outcome {
   claim if result is :flies(made) { is_safe(made, aircraft, flight) }
   claim if result is :flies(made) { is_fullest(made.load, aircraft, flight) }
   claim if result is :flies(made) { names_what_binds(made, aircraft, flight) }
+  claim if result is :flies(made) { made.allowed == allowed_weights(aircraft, flight) }
   claim (result is :flies(_)) == can_fly(aircraft, flight, 0)
 
   sheet = aircraft.sheet
