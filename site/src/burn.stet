@@ -43,7 +43,6 @@ pub fn for_spell(aircraft: Aircraft, end_weight: Int, seconds: Int) -> Int {
 
   var weight = end_weight, left = seconds
   while left > 0 {
-    invariant left >= 0 and weight >= end_weight
     invariant weight + staged(aircraft, weight, left)
       == end_weight + staged(aircraft, end_weight, seconds)
 

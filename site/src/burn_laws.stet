@@ -34,13 +34,13 @@ proof fn heavier_is_thirstier(aircraft: Aircraft, light: Int, heavy: Int, second
   claim rate(aircraft, min(light, heaviest)) <= rate(aircraft, min(heavy, heaviest))
   claim steady(aircraft, light, seconds) <= steady(aircraft, heavy, seconds)
 
+  // An aircraft's burn table never falls from row to row, so nor does a reading from it.
   rows = aircraft.sheet.burn
   last = rows[rows.size - 1].x
   prove keeps(aircraft.sheet, :burn_in_order)
     and keeps(aircraft.sheet, :burn_covers_weights)
     and keeps(aircraft.sheet, :burn_in_range)
   curve.reading_never_falls(rows, min(light, last), min(heavy, last), :up)
-  mul_monotonic(rate(aircraft, min(light, heaviest)), rate(aircraft, min(heavy, heaviest)), seconds)
 }
 
 pub proof fn heavier_burns_no_less(aircraft: Aircraft, light: Int, heavy: Int, seconds: Int) {

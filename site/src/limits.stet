@@ -88,6 +88,7 @@ pub fn heaviest_payload(aircraft: Aircraft, times: Times, allowed: Weights, most
   prove every payload in 0..=most {
     can_carry(aircraft, times, allowed, payload) == (payload <= fitting)
   } by {
+    // Anything lighter than the answer fits too, and nothing heavier than the first misfit does.
     lighter_fits_too(aircraft, times, allowed, payload, fitting)
     lighter_fits_too(aircraft, times, allowed, too_heavy, payload)
   }
