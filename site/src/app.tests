@@ -36,6 +36,10 @@ test "a long diversion makes landing weight bind, for the flight that arrives th
   tab.type("Distance", "1,000")
   tab.type("Diversion from Delhi", "1000")
   expect verdicts(tab) == ["Limited by takeoff weight", "Limited by landing weight"]
+  reason = tab.texts(css("[data-leg=away] .verdict p"))[0]
+  reserves =
+    reason.strip_prefix("It has to land at 64,500 kg or less, with ") else panic("{reason}")
+  expect are_near([reserves], [5189])
 }
 
 test "a very long route fills the tanks, and then can't be flown at all" {
