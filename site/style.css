@@ -20,7 +20,7 @@
 [data-limit="tanks"] { --limit: var(--tanks) }
 [data-limit="zero_fuel"] { --limit: var(--zero-fuel) }
 
-body { background: light-dark(#f5f1ea, #101318) }
+html, body { background: light-dark(#f5f1ea, #101318) }
 body > footer { padding: 0 1.25rem 2rem; font-size: 0.82rem; color: var(--muted-foreground); text-align: center }
 
 .masthead {

@@ -50,6 +50,7 @@ test "a very long route fills the tanks, and then can't be flown at all" {
   tab.type("Distance", "4600")
   expect seats(tab).size == 1
   expect tab.texts(css("[data-leg=home] .grounded h3")) == ["It can't fly this, even empty"]
+  expect tab.has_text(css(".grounded"), "would put it over its tank capacity, and")
 }
 
 test "a temperature outside the table gives a warning and no estimate, until it's put right" {

@@ -12,6 +12,6 @@ h3 { font-family: var(--font-sans); font-size: 0.95rem; font-weight: 700 }
 .verdict h3 { color: var(--limit, var(--success)) }
 .verdict p { min-height: 2lh; font-size: 0.85rem }
 
-.grounded { display: grid; flex: 1; gap: 0.4rem; place-content: center; justify-items: center; min-height: 14rem; padding: 1.5rem; border-radius: var(--radius); background: var(--destructive-soft); text-align: center }
+.grounded { display: grid; flex: 1; gap: 0.4rem; place-content: center; justify-items: center; min-height: 19rem; padding: 1.5rem; border-radius: var(--radius); background: var(--destructive-soft); text-align: center }
 .grounded :global(svg) { width: 2rem; height: 2rem; color: var(--destructive) }
 .grounded p { max-width: 20rem }

@@ -41,7 +41,7 @@ view Grounded(broken: [Limit]) {
     <Icon name={icons.fuel}/>
     <h3>"It can't fly this, even empty"</h3>
     <p>
-      "The fuel alone is over the {verdict.names(broken)}, and the reserves can't be cut to make it fit."
+      "The fuel that it needs would put it over its {verdict.names(broken)}, and the reserves can't be cut."
     </p>
   </div>
 }
