@@ -1,5 +1,7 @@
 import test_tabs { css, open_tab }
-import ./reading { are_near, seats, verdicts, warnings }
+import ./flight { Flight }
+import ./model { at_temperature, from_delhi, journey, nearest, to_delhi, worked }
+import ./reading { are_near, seats, verdicts, warnings, worked_seats }
 
 with test_tabs
 
@@ -9,7 +11,7 @@ test "the first screen shows a hot Delhi costing seats one way, and not the othe
   expect tab.texts(css(".conditions"))
     == ["44 °C at Delhi, 40 km/h headwind", "32 °C at Thiruvananthapuram, 40 km/h tailwind"]
   expect seats(tab) == ["155 of 180 seats", "180 of 180 seats"]
-  expect are_near(tab.texts(css(".cargo")), [12, 2900])
+  expect are_near(tab.texts(css(".cargo")), [worked(from_delhi).cargo, 2900])
   expect verdicts(tab) == ["Limited by takeoff weight", "Limited by zero-fuel weight"]
   expect tab.is_visible(
     "At 44 °C and 237 m, the runway allows 66,102 kg, which is 5,898 kg less than the airframe could lift."
@@ -21,14 +23,14 @@ test "a cooler day fills the seats, and the airframe's own limit takes over" {
   tab.type("Temperature at Delhi, slider", "30")
   expect tab.value("Temperature at Delhi") == "30"
   expect seats(tab) == ["180 of 180 seats", "180 of 180 seats"]
-  expect are_near(tab.texts(css(".cargo")), [2716, 2900])
+  expect are_near(tab.texts(css(".cargo")), [worked(at_temperature(from_delhi, 30)).cargo, 2900])
   expect tab.is_visible("The runway is no obstacle, but the airframe may only lift 72,000 kg.")
 }
 
 test "a tailwind gives seats back" {
   tab = open_tab("/")
   tab.type("Wind on the way out", "40")
-  expect seats(tab)[0] == "161 of 180 seats"
+  expect seats(tab)[0] == worked_seats(Flight { ..from_delhi, tailwind: 40 })
 }
 
 test "a long diversion makes landing weight bind, for the flight that arrives there" {
@@ -39,14 +41,16 @@ test "a long diversion makes landing weight bind, for the flight that arrives th
   reason = tab.texts(css("[data-leg=away] .verdict p"))[0]
   reserves =
     reason.strip_prefix("It has to land at 64,500 kg or less, with ") else panic("{reason}")
-  expect are_near([reserves], [5189])
+  flight = Flight { ..to_delhi, distance: 1000, diversion: 1000 }
+  flown = journey(flight, worked(flight).payload)
+  expect are_near([reserves], [nearest(flown.landing - flown.zero_fuel)])
 }
 
 test "a very long route fills the tanks, and then can't be flown at all" {
   tab = open_tab("/")
   tab.type("Distance", "4300")
   expect verdicts(tab) == ["Limited by tank capacity", "Limited by tank capacity"]
-  expect seats(tab)[1] == "73 of 180 seats"
+  expect seats(tab)[1] == worked_seats(Flight { ..to_delhi, distance: 4300 })
   tab.type("Distance", "4600")
   expect seats(tab).size == 1
   expect tab.texts(css("[data-leg=home] .grounded h3")) == ["It can't fly this, even empty"]
@@ -74,7 +78,8 @@ test "choosing an airport fills in its figures, and a reload keeps them" {
   tab.type("To", "Mumbai")
   tab.reload()
   expect (tab.value("Distance"), tab.value("Diversion from Mumbai")) == ("1140", "440")
-  expect are_near(tab.texts(css("[data-leg=home] .cargo")), [288])
+  to_mumbai = Flight { ..from_delhi, distance: 1140, diversion: 440 }
+  expect are_near(tab.texts(css("[data-leg=home] .cargo")), [worked(to_mumbai).cargo])
 }
 
 test "two tabs that each change a field keep both changes" {

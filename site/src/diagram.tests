@@ -1,4 +1,6 @@
 import test_tabs { BrowserTab, css, open_blank_tab, open_tab }
+import ./flight { Flight }
+import ./model { from_delhi, to_delhi, worked }
 import ./reading { are_near }
 
 with test_tabs
@@ -18,36 +20,45 @@ fn payload_on(line: [(F64, F64)], distance: F64) -> F64 {
   left.1 + (right.1 - left.1) * (distance - left.0) / (right.0 - left.0)
 }
 
-fn passes_through(tab: BrowserTab, selector: Str, distance: F64, payload: F64) -> Bool {
-  (payload_on(points_of(tab, selector), distance) - payload).abs() < 60.0
+fn passes_through(tab: BrowserTab, selector: Str, flight: Flight) -> Bool {
+  drawn = payload_on(points_of(tab, selector), F64(flight.distance))
+  (drawn - F64(worked(flight).payload)).abs() < 60.0
 }
 
 test "each line is drawn from its own conditions" {
   tab = open_tab("/")
-  expect passes_through(tab, ".band[data-limit=takeoff] polyline", 2230.0, 14_737.0)
-  expect passes_through(tab, ".band[data-limit=tanks] polyline", 4300.0, 1534.0)
-  expect passes_through(tab, "polyline.other", 4300.0, 7004.0)
-  expect passes_through(tab, "polyline.ideal", 3000.0, 17_833.0)
+  expect passes_through(tab, ".band[data-limit=takeoff] polyline", from_delhi)
+  expect passes_through(tab, ".band[data-limit=tanks] polyline", Flight {
+    ..from_delhi,
+    distance: 4300,
+  })
+
+  expect passes_through(tab, "polyline.other", Flight { ..to_delhi, distance: 4300 })
+  ideal = Flight { ..from_delhi, distance: 3000, tailwind: 0, runway: none }
+  expect passes_through(tab, "polyline.ideal", ideal)
   expect tab.texts(css(".band-key")) == ["Zero-fuel weight", "Takeoff weight", "Tank capacity"]
 }
 
 test "the lines follow the conditions, and the direction that's chosen" {
   tab = open_tab("/")
   tab.type("Wind on the way out", "40")
-  expect passes_through(tab, ".band[data-limit=takeoff] polyline", 2230.0, 15_375.0)
+  helped = Flight { ..from_delhi, tailwind: 40 }
+  expect passes_through(tab, ".band[data-limit=takeoff] polyline", helped)
   tab.click(css("button", text: "TRV → DEL"))
-  expect passes_through(tab, "polyline.other", 2230.0, 15_375.0)
+  expect passes_through(tab, "polyline.other", helped)
   expect tab.texts(css(".marker b")) == ["TRV → DEL"]
     and tab.texts(css(".other-key")) == ["DEL → TRV"]
 }
 
 test "the route's dot and the full cabin's line are where the axes say" {
   tab = open_tab("/")
-  expect are_near(tab.texts(css(".marker span")), [14_737])
+  payload = worked(from_delhi).payload
+  expect are_near(tab.texts(css(".marker span")), [payload])
   (plot, dot) = (tab.bounding_box(css(".plot")), tab.bounding_box(css(".marker.featured")))
   kilograms = 23_200.0 / plot.height
   expect ((dot.x + dot.width / 2.0 - plot.x) / plot.width * 6000.0 - 2230.0).abs() < 15.0
-  expect ((plot.y + plot.height - dot.y - dot.height / 2.0) * kilograms - 14_737.0).abs() < 150.0
+  expect ((plot.y + plot.height - dot.y - dot.height / 2.0) * kilograms - F64(payload)).abs()
+    < 150.0
   cabin = tab.bounding_box(css(".full-cabin"))
   expect ((plot.y + plot.height - cabin.y) * kilograms - 17_100.0).abs() < 150.0
 }

@@ -1,5 +1,7 @@
 // Measures the bars and shapes on the first screen, to see that they agree with the figures.
 import test_tabs { BrowserTab, css, open_tab }
+import ./flight { Flight }
+import ./model { from_delhi, journey, worked }
 
 with test_tabs
 
@@ -15,12 +17,13 @@ fn height(tab: BrowserTab, selector: Str) -> F64 { tab.bounding_box(css(selector
 
 test "the runway's step spans the payload that it costs" {
   (from, to) = extent(open_tab("/"), ".waterfall[data-leg=home] .step:nth-of-type(4)")
-  expect is_near(from, 14_737.0 / 20_000.0) and is_near(to, 19_816.0 / 20_000.0)
+  expect is_near(from, F64(worked(from_delhi).payload) / 20_000.0)
+  expect is_near(to, F64(worked(Flight { ..from_delhi, runway: none }).payload) / 20_000.0)
 }
 
 test "a gauge, and the fuel in a wing, are as full as the tanks" {
   tab = open_tab("/")
-  full = 10_565.0 / 15_000.0
+  full = journey(from_delhi, worked(from_delhi).payload).tanks / 15_000.0
   expect is_near(extent(tab, "[data-leg=home] .gauge[data-limit=tanks]").1, full)
 
   // The wing is drawn 33 units long, and the fuel is measured up from its root at 35.

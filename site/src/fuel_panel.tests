@@ -1,4 +1,5 @@
 import test_tabs { BrowserTab, css, open_tab }
+import ./model { from_delhi, fuel_list, to_delhi }
 import ./reading { are_near, first_number }
 
 with test_tabs
@@ -7,8 +8,8 @@ fn amounts(tab: BrowserTab, leg: Str) -> List<Text> { tab.texts(css(".amount[dat
 
 test "each part of the fuel is shown for each direction, with its time" {
   tab = open_tab("/")
-  expect are_near(amounts(tab, "home"), [200, 7708, 645, 365, 1147, 1145, 10_565])
-  expect are_near(amounts(tab, "away"), [200, 7613, 688, 360, 1365, 1229, 10_768])
+  expect are_near(amounts(tab, "home"), fuel_list(from_delhi))
+  expect are_near(amounts(tab, "away"), fuel_list(to_delhi))
   expect tab.texts(css(".amount[data-leg=home] small"))
     == ["3 h 7 min", "9 min", "30 min", "30 min"]
   expect tab.texts(css(".amount[data-leg=away] small"))

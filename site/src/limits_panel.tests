@@ -1,11 +1,15 @@
 import test_tabs { css, open_tab }
+import ./limits { Limit }
+import ./model { from_delhi, journey, nearest, spare, to_delhi, worked }
 import ./reading { are_near }
 
 test "each gauge shows its weight against its own limit" with test_tabs {
   tab = open_tab("/")
   used = tab.texts(css("[data-leg=home] .used"))
-  expect are_near(used, [66_102, 58_393, 10_565, 55_737])
+  flown = journey(from_delhi, worked(from_delhi).payload)
+  expect are_near(used, [flown.takeoff, flown.landing, flown.tanks, flown.zero_fuel].map(nearest))
   expect used.map(text => text.words().list()[2]) == ["66,102", "64,500", "15,000", "61,000"]
-  expect are_near(tab.texts(css("[data-leg=away] .gauge:not(.binds) .spare")), [432, 546, 4232])
+  spares = [Limit.takeoff, :landing, :tanks].map(limit => nearest(spare(to_delhi, 20_000, limit)))
+  expect are_near(tab.texts(css("[data-leg=away] .gauge:not(.binds) .spare")), spares)
   expect tab.texts(css(".binds .name")) == ["Takeoff weight", "Zero-fuel weight"]
 }

@@ -1,4 +1,6 @@
 import test_tabs { BrowserTab, css, open_blank_tab }
+import ./flight { Flight }
+import ./model { from_delhi, worked }
 
 with test_tabs
 
@@ -21,7 +23,8 @@ test "on a phone, the answer stays in view while the form is used" {
   tab = open_phone()
   tab.scroll_by(css("html"), 0.0, 400.0)
   tab.type("Wind on the way out", "40")
-  expect tab.texts(css(".effect span"))[0].starts_with("DEL → TRV 161 seats")
+  seats = worked(Flight { ..from_delhi, tailwind: 40 }).passengers
+  expect tab.texts(css(".effect span"))[0].starts_with("DEL → TRV {seats} seats")
   expect 0.0 <= tab.bounding_box(css(".effect")).y < 200.0
 }
 

@@ -1,10 +1,14 @@
-// Reads figures back from the page. The answers that the page tests expect come from a separate
-// model in floating point. The page rounds all fuel up, so it may differ from those by a few
-// kilograms.
+// Reads figures back from the page. The answers that the page tests expect come from
+// model.tests. The page rounds all fuel up, so it may differ from those by a few kilograms.
 import test_tabs { BrowserTab, css }
+import ./flight { Flight }
+import ./model { worked }
 
 // The seats in each direction.
 pub fn seats(tab: BrowserTab) -> List<Text> { tab.texts(css(".seats")) }
+
+// What the model says that `seats` should show for one of the Sarus's flights.
+pub fn worked_seats(flight: Flight) -> Text { "{worked(flight).passengers} of 180 seats" }
 
 pub fn verdicts(tab: BrowserTab) -> List<Text> { tab.texts(css(".verdict h3")) }
 

@@ -1,5 +1,7 @@
 import test_tabs { BrowserTab, css, open_tab }
+import ./model { from_delhi, worked }
 import ./reading { seats, warnings }
+import ./sheet { sarus }
 
 with test_tabs
 
@@ -33,9 +35,13 @@ test "the runway and burn tables feed the plan" {
   tab = open_editor()
   edit_cell(tab, ".runway b", "66,800", "69,000")
 
-  // The runway then allows 67,445 kg.
+  var changed = copy sarus
+  changed.runway[5].sea_level = 69_000
+  expect worked(from_delhi, sheet: changed).passengers == 167
   expect effect(tab)[0].starts_with("DEL → TRV 167 seats")
   edit_cell(tab, ".burn b", "2,760", "3100")
+  changed.burn[3].y = 3100
+  expect worked(from_delhi, sheet: changed).passengers == 164
   expect effect(tab)[0].starts_with("DEL → TRV 164 seats")
 }
 
