@@ -3,6 +3,7 @@
 import ./aircraft { Aircraft, thirstiest }
 import ./burn_laws { one_stage, staged, steady }
 import ./curve
+import ./readings { is_burn_between }
 
 pub const hour = 3600
 pub const stage = 1800
@@ -11,6 +12,21 @@ pub const stage = 1800
 // its last row belongs to a load that will be turned down, whatever it's said to burn.
 pub fn rate(aircraft: Aircraft, weight: Int) -> Int {
   proved require weight >= aircraft.sheet.empty
+  spec table_rows = aircraft.sheet.burn
+  claim every i in 1..table_rows.size {
+    if table_rows[i - 1].x <= weight <= table_rows[i].x {
+      is_burn_between(table_rows[i - 1], table_rows[i], weight, result)
+    }
+  }
+
+  claim every row in table_rows {
+    if row.x <= weight { row.y <= result }
+  }
+
+  claim every row in table_rows {
+    if row.x >= weight { row.y >= result }
+  }
+
   claim 1 <= result <= thirstiest
   claim never panics
   claim terminates

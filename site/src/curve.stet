@@ -38,9 +38,19 @@ pub fn never_falls(points: [Point]) -> Bool {
 
 pub type Rounding = down | up
 
+// Whether `y` is the height at `x` of the line from `left` to `right`, rounded as asked.
+pub spec fn is_on_line(left: Point, right: Point, x: Int, rounding: Rounding, y: Int) -> Bool {
+  (blend, run) = (left.y * (right.x - x) + right.y * (x - left.x), right.x - left.x)
+  match rounding {
+    :down => y * run <= blend < (y + 1) * run
+    :up => (y - 1) * run < blend <= y * run
+  }
+}
+
 // The height of the line from `left` to `right` at `x`.
 fn between(left: Point, right: Point, x: Int, rounding: Rounding) -> Entry {
   proved require left.x < right.x and left.x <= x <= right.x
+  claim is_on_line(left, right, x, rounding, result)
   claim min(left.y, right.y) <= result <= max(left.y, right.y)
   claim if x == left.x { result == left.y }
   claim if x == right.x { result == right.y }
@@ -65,6 +75,16 @@ fn row_before(points: [Point], x: Int) -> Size {
 
 pub fn read(points: [Point], x: Int, rounding: Rounding) -> Entry {
   proved require is_in_order(points) and points[0].x <= x <= points[points.size - 1].x
+  claim every point in points {
+    if point.x == x { result == point.y }
+  }
+
+  claim every i in 1..points.size {
+    if points[i - 1].x <= x <= points[i].x {
+      is_on_line(points[i - 1], points[i], x, rounding, result)
+    }
+  }
+
   claim never panics
   claim terminates
 

@@ -1,6 +1,7 @@
 // One flight's conditions, whether the aircraft's table covers them, and what the runway allows.
 import ./aircraft { Aircraft }
 import ./curve { Point }
+import ./readings { has_temperature, is_limit_between, row_allows }
 import ./sheet { RunwayRow }
 
 // The runway table's last column.
@@ -27,6 +28,17 @@ pub fn Span.has(self, value: Int) -> Bool { @low <= value <= @high }
 
 // The values of a condition that the aircraft's table covers.
 pub fn span_of(aircraft: Aircraft, condition: Condition) -> Span {
+  spec typed = aircraft.sheet
+  claim every value: Int {
+    (result.low <= value <= result.high) == match condition {
+      :distance => typed.shortest_route <= value <= typed.longest_route
+      :wind => value.abs() <= typed.strongest_wind
+      :diversion => 0 <= value <= typed.longest_diversion
+      :elevation => 0 <= value <= 2000
+      :temperature => has_temperature(typed, value)
+    }
+  }
+
   sheet = aircraft.sheet
   match condition {
     :distance => Span { low: sheet.shortest_route, high: sheet.longest_route }
@@ -41,6 +53,15 @@ pub fn span_of(aircraft: Aircraft, condition: Condition) -> Span {
 }
 
 pub fn covers(aircraft: Aircraft, flight: Flight) -> Bool {
+  spec sheet = aircraft.sheet
+  claim result
+    == (sheet.shortest_route <= flight.distance <= sheet.longest_route
+      and flight.tailwind.abs() <= sheet.strongest_wind
+      and 0 <= flight.diversion <= sheet.longest_diversion
+      and (if flight.runway is some(runway) {
+        has_temperature(sheet, runway.temperature) and 0 <= runway.elevation <= 2000
+      }))
+
   span_of(aircraft, :distance).has(flight.distance)
     and span_of(aircraft, :wind).has(flight.tailwind)
     and span_of(aircraft, :diversion).has(flight.diversion)
@@ -55,6 +76,22 @@ pub fn covers_runway(aircraft: Aircraft, runway: Runway) -> Bool {
 // The heaviest takeoff that the runway allows, which may be more than the airframe does.
 pub fn runway_limit(aircraft: Aircraft, runway: Runway) -> Int {
   proved require covers_runway(aircraft, runway)
+  spec rows = aircraft.sheet.runway
+  claim every i in 1..rows.size {
+    if rows[i - 1].temperature <= runway.temperature <= rows[i].temperature {
+      is_limit_between(rows[i - 1], rows[i], runway.temperature, runway.elevation, result)
+    }
+  }
+
+  // However it's read, a runway never allows more than the table does for one that's no hotter and
+  // no higher.
+  claim every row in rows {
+    if row.temperature <= runway.temperature {
+      result <= row.sea_level
+        and (runway.elevation < 1000 or result <= row.at_1000)
+        and (runway.elevation < 2000 or result <= row.at_2000)
+    }
+  }
 
   by_temperature = aircraft.sheet.runway.map(row => Point {
     x: row.temperature,
@@ -66,6 +103,7 @@ pub fn runway_limit(aircraft: Aircraft, runway: Runway) -> Int {
 
 fn at_elevation(row: RunwayRow, elevation: Int) -> curve.Entry {
   proved require 0 <= elevation <= highest_runway
+  claim result == row_allows(row, elevation)
 
   columns = [
     Point { x: 0, y: row.sea_level },
