@@ -5,6 +5,7 @@ import ./burn { hour }
 import ./burn_laws { fuel_has_weight }
 import ./flight { Flight, covers }
 import ./fuel_laws { is_needed }
+import ./sheet { Sheet }
 
 pub data Fuel { taxi: Int, trip: Int, contingency: Int, diversion: Int, final_reserve: Int }
 
@@ -17,10 +18,16 @@ pub data Times { trip: Size, contingency: Size, diversion: Size, final_reserve: 
 
 pub fn times(aircraft: Aircraft, flight: Flight) -> Times {
   proved require covers(aircraft, flight)
-  claim result.final_reserve == aircraft.sheet.reserve_minutes * 60 >= hour / 2
-  claim result.contingency * 100 >= result.trip * aircraft.sheet.contingency_percent
-  claim result.trip * (aircraft.sheet.speed + flight.tailwind) >= flight.distance * hour
-  claim result.diversion * (aircraft.sheet.speed - flight.tailwind.abs()) >= flight.diversion * hour
+  spec sheet = aircraft.sheet
+  claim is_time_for(sheet, flight.distance, sheet.speed + flight.tailwind, result.trip)
+  claim is_time_for(sheet, flight.diversion, sheet.speed - flight.tailwind.abs(), result.diversion)
+  claim (result.contingency - 1) * 100
+    < result.trip * sheet.contingency_percent
+    <= result.contingency * 100
+  claim result.final_reserve == sheet.reserve_minutes * 60
+
+  // No table can edit the reserves away.
+  claim result.contingency * 100 >= result.trip * 3 > 0 and result.final_reserve >= 30 * 60
 
   trip = seconds_to_fly(aircraft, flight.distance, flight.tailwind)
   Times {
@@ -30,6 +37,13 @@ pub fn times(aircraft: Aircraft, flight: Flight) -> Times {
     diversion: seconds_to_fly(aircraft, flight.diversion, -flight.tailwind.abs()),
     final_reserve: aircraft.sheet.reserve_minutes * 60,
   }
+}
+
+// After the minutes for climb and landing, the rest covers the distance, and a second less
+// wouldn't.
+spec fn is_time_for(sheet: Sheet, distance: Int, ground_speed: Int, seconds: Int) -> Bool {
+  cruise = seconds - sheet.climb_minutes * 60
+  ground_speed > 0 and (cruise - 1) * ground_speed < distance * 3600 <= cruise * ground_speed
 }
 
 fn seconds_to_fly(aircraft: Aircraft, distance: Int, tailwind: Int) -> Int {
