@@ -3,7 +3,7 @@ import ./aircraft { Aircraft }
 import ./flight { Flight, covers }
 import ./fuel { Fuel, needed, times }
 import ./limits { Limit, Weights, allowed_weights, weights_with }
-import ./promises { can_fly, is_fullest, is_safe, names_what_binds }
+import ./promises { can_fly, is_right }
 import ./sheet { Sheet }
 
 pub data Load { passengers: Int, cargo: Int }
@@ -36,10 +36,7 @@ pub fn most_payload(aircraft: Aircraft) -> Int {
 
 pub fn plan(aircraft: Aircraft, flight: Flight) -> Outcome {
   proved require covers(aircraft, flight)
-  claim if result is :flies(made) { is_safe(made, aircraft, flight) }
-  claim if result is :flies(made) { is_fullest(made.load, aircraft, flight) }
-  claim if result is :flies(made) { names_what_binds(made, aircraft, flight) }
-  claim if result is :flies(made) { made.allowed == allowed_weights(aircraft, flight) }
+  claim is_right(result, aircraft, flight)
   claim (result is :flies(_)) == can_fly(aircraft, flight, 0)
 
   sheet = aircraft.sheet

@@ -43,6 +43,17 @@ test "a flight is grounded before a kilogram of reserve is given up" {
   expect flat_plan(it => it.tanks = 10_159) == :grounded([:tanks])
 }
 
+test "a flight that can't fly empty names each limit that it breaks, and no other" {
+  // Empty, it lands at 43,760 kg and takes off at 50,960, with 10,160 kg loaded.
+  frail = Sheet { ..sarus, max_zero_fuel: 43_000, max_landing: 43_759, max_takeoff: 50_959 }
+  frail_plan = flat_plan(it => it = Sheet { ..frail, burn: it.burn })
+  expect frail_plan == :grounded([:takeoff, :landing])
+  expect flat_plan(it => it.runway[6].at_2000 = 50_959, runway: Runway {
+    temperature: 50,
+    elevation: 2000,
+  }) == :grounded([:takeoff])
+}
+
 test "with full tanks, only a lighter aircraft goes farther" {
   far = Flight { distance: 4500, tailwind: 0, diversion: 200, runway: none }
   :flies(made) = plan(plain_sarus(), far) else panic("the flight is grounded")

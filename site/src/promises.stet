@@ -5,7 +5,7 @@ import ./flight { Flight, covers, runway_limit }
 import ./fuel { times }
 import ./fuel_laws { can_carry, demand, is_needed }
 import ./limits { Limit, allowed_weights }
-import ./plan { Load, Plan }
+import ./plan { Load, Outcome, Plan }
 
 spec fn weight_of(aircraft: Aircraft, passengers: Int, cargo: Int) -> Int {
   passengers * (aircraft.sheet.person + aircraft.sheet.bags) + cargo
@@ -15,6 +15,20 @@ pub spec fn can_fly(aircraft: Aircraft, flight: Flight, payload: Int) -> Bool {
   require covers(aircraft, flight)
 
   can_carry(aircraft, times(aircraft, flight), allowed_weights(aircraft, flight), payload)
+}
+
+// All that's promised of a flight. It's only refused if it can't fly empty.
+pub spec fn is_right(outcome: Outcome, aircraft: Aircraft, flight: Flight) -> Bool {
+  require covers(aircraft, flight)
+
+  match outcome {
+    :flies(made) => is_safe(made, aircraft, flight)
+      and is_fullest(made.load, aircraft, flight)
+      and names_what_binds(made, aircraft, flight)
+      and made.allowed == allowed_weights(aircraft, flight)
+    :grounded(broken) => not can_fly(aircraft, flight, 0)
+      and names_what_breaks(broken, aircraft, flight, 0)
+  }
 }
 
 // Passengers are whole people with their bags, all the reserves are loaded, and no limit is broken.
@@ -58,9 +72,29 @@ pub spec fn names_what_binds(made: Plan, aircraft: Aircraft, flight: Flight) -> 
   }
 
   more = if has_room { made.payload + 1 } else { weight_of(aircraft, made.load.passengers + 1, 0) }
-  allowed = allowed_weights(aircraft, flight)
-  more >= 0 and not made.binding.is_empty() and every limit: Limit {
-    made.binding.has(limit)
-      == (demand(aircraft, times(aircraft, flight), more, limit) > allowed.get(limit))
+  more >= 0 and names_what_breaks(made.binding, aircraft, flight, more)
+}
+
+// Some limit is named, and those named are just the ones that this payload and its fuel would break.
+pub spec fn names_what_breaks(named: [Limit], aircraft: Aircraft, flight: Flight, payload: Int) -> Bool {
+  require covers(aircraft, flight) and payload >= 0
+
+  not named.is_empty() and every limit: Limit {
+    named.has(limit)
+      == (demand(aircraft, times(aircraft, flight), payload, limit) > most(aircraft, flight, limit))
+  }
+}
+
+spec fn most(aircraft: Aircraft, flight: Flight, limit: Limit) -> Int {
+  require covers(aircraft, flight)
+
+  match limit {
+    :takeoff => match flight.runway {
+      some(runway) => min(aircraft.sheet.max_takeoff, runway_limit(aircraft, runway))
+      none => aircraft.sheet.max_takeoff
+    }
+    :landing => aircraft.sheet.max_landing
+    :tanks => aircraft.sheet.tanks
+    :zero_fuel => aircraft.sheet.max_zero_fuel
   }
 }

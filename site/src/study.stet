@@ -4,8 +4,8 @@ import ./aircraft { Aircraft, Fault }
 import ./airports { Airport }
 import ./flight { Flight, Runway, Span, covers, span_of }
 import ./plan { Outcome, plan }
-import ./promises { is_safe }
-import ./route { End, Field, Route, condition_of, fields }
+import ./promises { is_right }
+import ./route { End, Field, Route, Stop, condition_of, fields, whole_number }
 import ./sheet { Sheet }
 
 // One direction of the route. Only this file can make one, so the page can't show any other plan.
@@ -19,7 +19,7 @@ pub type Leg {
   pub readonly outcome: Outcome,
 }
   claim @flight.runway == @runway and covers(@aircraft, @flight)
-  claim if @outcome is :flies(made) { is_safe(made, @aircraft, @flight) }
+  claim is_right(@outcome, @aircraft, @flight)
 
 pub fn Leg.name(self) -> Text { "{@from.code} → {@to.code}" }
 
@@ -34,13 +34,64 @@ pub fn study(sheet: Sheet, route: Route) -> Study {
   claim (result is :estimated(_, _))
     == (Aircraft.of(sheet) is some(checked)
       and every field: Field { is_covered(checked, route, field) })
-  claim if result is :not_covered(warnings) { not warnings.is_empty() }
-  claim if result is :faulty_sheet(faults) { not faults.is_empty() }
+  claim if result is :estimated(out, back) {
+    out.aircraft.sheet == sheet
+      and out.start == :home
+      and joins(out, route.home, route.away)
+      and back.aircraft.sheet == sheet
+      and back.start == :away
+      and joins(back, route.away, route.home)
+  }
+
+  claim if result is :estimated(out, back) {
+    whole_number(route.distance) == out.flight.distance
+      and back.flight.distance == out.flight.distance
+      and whole_number(route.wind) == out.flight.tailwind
+      and back.flight.tailwind == -out.flight.tailwind
+  }
+
+  claim if result is :not_covered(warnings) {
+    not warnings.is_empty()
+      and Aircraft.of(sheet) is some(checked)
+      and (every warning in warnings { is_due(warning, checked, route) })
+      and every field: Field {
+        is_covered(checked, route, field) or any warning in warnings { field_of(warning) == field }
+      }
+  }
+
+  claim if result is :faulty_sheet(faults) {
+    not faults.is_empty() and faults == aircraft.faults(sheet)
+  }
 
   checked = Aircraft.of(sheet) else return :faulty_sheet(aircraft.faults(sheet))
   warnings = fields.filter_map(field => warning_for(checked, route, field))
   if not warnings.is_empty() { return :not_covered(warnings) }
   :estimated(leg_from(checked, route, :home), leg_from(checked, route, :away))
+}
+
+// A flight takes off in the heat of one end, and may have to divert from the other.
+spec fn joins(leg: Leg, from: Stop, to: Stop) -> Bool {
+  leg.from == from.airport
+    and leg.to == to.airport
+    and whole_number(from.temperature) == leg.runway.temperature
+    and whole_number(from.elevation) == leg.runway.elevation
+    and whole_number(to.diversion) == leg.flight.diversion
+}
+
+spec fn field_of(warning: Warning) -> Field {
+  match warning {
+    :unreadable(field) | :outside(field, _, _) => field
+  }
+}
+
+// Whether a warning tells the truth about its field.
+spec fn is_due(warning: Warning, checked: Aircraft, route: Route) -> Bool {
+  match warning {
+    :unreadable(field) => route.number(field) is none
+    :outside(field, value, covered) => route.number(field) == value
+      and covered == span_of(checked, condition_of(field))
+      and not (covered.low <= value <= covered.high)
+  }
 }
 
 spec fn is_covered(checked: Aircraft, route: Route, field: Field) -> Bool {
@@ -49,6 +100,9 @@ spec fn is_covered(checked: Aircraft, route: Route, field: Field) -> Bool {
 
 pub fn warning_for(checked: Aircraft, route: Route, field: Field) -> Warning? {
   claim (result is none) == is_covered(checked, route, field)
+  claim if result is some(warning) {
+    field_of(warning) == field and is_due(warning, checked, route)
+  }
 
   value = route.number(field) else return :unreadable(field)
   covered = span_of(checked, condition_of(field))
@@ -59,7 +113,6 @@ fn number(route: Route, field: Field) -> Int {
   route.number(field) else panic("every field has been read")
 }
 
-// A flight takes off in the heat of one end, and may have to divert from the other.
 fn leg_from(checked: Aircraft, route: Route, start: End) -> Leg {
   proved require every field: Field { is_covered(checked, route, field) }
 
