@@ -24,19 +24,62 @@ pub type Aircraft { pub readonly sheet: Sheet }
 
 pub fn Aircraft.of(sheet: Sheet) -> Aircraft? {
   claim (result is none) == not faults(sheet).is_empty()
+  claim (result is not none) == makes_sense(sheet)
   claim if result is some(aircraft) { aircraft.sheet == sheet }
 
   if faults(sheet).is_empty() { Aircraft { sheet } } else { none }
+}
+
+// The sheets that are accepted, said apart from the checks, so that those can't refuse too much or
+// too little.
+spec fn makes_sense(sheet: Sheet) -> Bool {
+  (burn, runway) = (sheet.burn, sheet.runway)
+  (every figure: Figure { figure.least <= sheet.get(figure) <= figure.most })
+    and sheet.empty < sheet.max_zero_fuel <= sheet.max_landing <= sheet.max_takeoff
+    and burn.size >= 2
+    and 0 <= burn[0].x <= sheet.empty
+    and sheet.max_takeoff <= burn[burn.size - 1].x <= heaviest
+    and 1 <= burn[0].y
+    and burn[burn.size - 1].y <= thirstiest
+    and (every j, heavy in burn {
+      every i in 0..j { burn[i].x < heavy.x and burn[i].y <= heavy.y }
+    })
+    and runway.size >= 2
+    and (every row in runway {
+      coldest <= row.temperature <= hottest
+        and 0 <= row.at_2000 <= row.at_1000 <= row.sea_level <= heaviest
+    })
+    and every j, hot in runway {
+      every i in 0..j {
+        runway[i].temperature < hot.temperature
+          and runway[i].sea_level >= hot.sea_level
+          and runway[i].at_1000 >= hot.at_1000
+          and runway[i].at_2000 >= hot.at_2000
+      }
+    }
 }
 
 pub fn faults(sheet: Sheet) -> List<Fault> {
   claim result.is_empty()
     == ((every figure: Figure { is_in_range(sheet, figure) })
       and (every rule: Rule { keeps(sheet, rule) }))
+  claim every fault: Fault {
+    result.has(fault) == match fault {
+      :out_of_range(figure) => not is_in_range(sheet, figure)
+      :breaks(rule) => not keeps(sheet, rule)
+    }
+  }
 
   figures = Figure.all.filter(figure => not is_in_range(sheet, figure))
   rules = Rule.all.filter(rule => not keeps(sheet, rule))
-  figures.map(figure => Fault.out_of_range(figure)) + rules.map(rule => Fault.breaks(rule))
+  found = figures.map(figure => Fault.out_of_range(figure)) + rules.map(rule => Fault.breaks(rule))
+  prove every i, figure in figures { found[i] == :out_of_range(figure) }
+  prove every i, rule in rules { found[figures.size + i] == :breaks(rule) }
+  prove every figure: Figure { figures.has(figure) == not is_in_range(sheet, figure) }
+  prove every rule: Rule { rules.has(rule) == not keeps(sheet, rule) }
+  prove every figure in figures { found.has(:out_of_range(figure)) }
+  prove every rule in rules { found.has(:breaks(rule)) }
+  found
 }
 
 pub fn is_in_range(sheet: Sheet, figure: Figure) -> Bool {

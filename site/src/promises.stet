@@ -26,8 +26,8 @@ pub spec fn is_right(outcome: Outcome, aircraft: Aircraft, flight: Flight) -> Bo
       and is_fullest(made.load, aircraft, flight)
       and names_what_binds(made, aircraft, flight)
       and made.allowed == allowed_weights(aircraft, flight)
-    :grounded(broken) => not can_fly(aircraft, flight, 0)
-      and names_what_breaks(broken, aircraft, flight, 0)
+    :grounded(broken) =>
+      not can_fly(aircraft, flight, 0) and names_what_breaks(broken, aircraft, flight, 0)
   }
 }
 
@@ -75,8 +75,14 @@ pub spec fn names_what_binds(made: Plan, aircraft: Aircraft, flight: Flight) -> 
   more >= 0 and names_what_breaks(made.binding, aircraft, flight, more)
 }
 
-// Some limit is named, and those named are just the ones that this payload and its fuel would break.
-pub spec fn names_what_breaks(named: [Limit], aircraft: Aircraft, flight: Flight, payload: Int) -> Bool {
+// Some limit is named, and those named are just the ones that this payload and its fuel would
+// break.
+pub spec fn names_what_breaks(
+  named: [Limit],
+  aircraft: Aircraft,
+  flight: Flight,
+  payload: Int,
+) -> Bool {
   require covers(aircraft, flight) and payload >= 0
 
   not named.is_empty() and every limit: Limit {

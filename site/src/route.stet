@@ -76,6 +76,12 @@ pub fn whole_number(typed: Str) -> Int? {
   if text.has(',') and text != number.with_commas() { none } else { number }
 }
 
+// The sliders, the diagram and the airports all fill in a field by writing a number there.
+pub proof fn a_written_number_reads_back(number: Int) {
+  require number.abs() <= 1_000_000
+  claim whole_number("{number}") == number
+}
+
 // Choosing the airport at the other end turns the route round, and keeps what was typed for each.
 pub fn Route.choose(edit self, end: End, airport: Airport) {
   if airport == @stop(end).airport { return }

@@ -3,6 +3,14 @@ test "whole numbers are read as people write them" {
     == [2240, 2240, 40, -40, -40]
 }
 
+test "a number is read with its commas, and not with one anywhere else" (number: i32, at: u8) {
+  expect whole_number(Int(number).with_commas()) == Int(number)
+  digits = "{number}"
+  cut = Int(at) % (digits.size + 1)
+  typed = "{digits[..cut]},{digits[cut..]}"
+  expect (whole_number(typed) is none) == (typed != Int(number).with_commas())
+}
+
 test "anything else isn't guessed at" {
   expect whole_number(
     each("", "-", "42.5", "42,5", "2,24", "4 4", "1e3", "hot", "99999999999999999999")

@@ -5,6 +5,7 @@ import ./airports { Airport }
 import ./flight { Flight, Runway, Span, covers, span_of }
 import ./plan { Outcome, plan }
 import ./promises { is_right }
+import ./readings { has_temperature }
 import ./route { End, Field, Route, Stop, condition_of, fields, whole_number }
 import ./sheet { Sheet }
 
@@ -94,8 +95,23 @@ spec fn is_due(warning: Warning, checked: Aircraft, route: Route) -> Bool {
   }
 }
 
+// This finds each field and its range for itself, so that it shares no slip with the code.
 spec fn is_covered(checked: Aircraft, route: Route, field: Field) -> Bool {
-  route.number(field) is some(value) and span_of(checked, condition_of(field)).has(value)
+  sheet = checked.sheet
+  stop = if field is :temperature(:home) | :elevation(:home) | :diversion(:home) {
+    route.home
+  } else {
+    route.away
+  }
+
+  match field {
+    :distance =>
+      whole_number(route.distance) is some(km) and sheet.shortest_route <= km <= sheet.longest_route
+    :wind => whole_number(route.wind) is some(wind) and wind.abs() <= sheet.strongest_wind
+    :temperature(_) => whole_number(stop.temperature) is some(heat) and has_temperature(sheet, heat)
+    :elevation(_) => whole_number(stop.elevation) is some(metres) and 0 <= metres <= 2000
+    :diversion(_) => whole_number(stop.diversion) is some(km) and 0 <= km <= sheet.longest_diversion
+  }
 }
 
 pub fn warning_for(checked: Aircraft, route: Route, field: Field) -> Warning? {
