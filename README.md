@@ -42,7 +42,7 @@ These are proved, for every route and every table that the page accepts. The mai
 The proofs are about calls that return, so they don't rule out a panic. These are only tested:
 
 - Reading the runway and burn tables between their rows, finding the ranges that the table covers, reading typed numbers, and giving each direction its own wind, runway and diversion.
-- That the half-hour steps are good physics. Tests compare them with Breguet's range equation, and fly the Sarus's plans forward in steps of seconds, to see that they land with their reserves, to within a kilogram. A burn table with sharper bends would be followed less closely.
+- That counting fuel a kilogram at a time is good physics. Tests compare it with a continuous burn on generated tables, and with Breguet's range equation.
 - The diagram's lines, the what-if charts, and all that the page shows, saves and does. Page tests read the figures and lines back, and compare them with answers that were worked out apart from this code.
 
 ## The code
@@ -52,7 +52,7 @@ It's all in site/src, with each file's tests and styles beside it.
 | | |
 |-|-|
 | The aircraft | sheet (as typed), aircraft (once it's checked), curve |
-| One flight | flight, burn, fuel, limits, plan |
+| One flight | flight, burn, endurance, fuel, limits, plan |
 | What's proved of it | promises, burn_laws, fuel_laws |
 | The route | airports, route, study, envelope, what_if |
 | The state | desk |

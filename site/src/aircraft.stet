@@ -1,5 +1,6 @@
 // An aircraft is a sheet that makes sense. Nothing is estimated from any other.
 import ./curve { Point }
+import ./endurance { Endurance }
 import ./sheet { Figure, RunwayRow, Sheet, heaviest }
 
 pub const coldest = -60
@@ -18,16 +19,18 @@ pub type Rule =
 
 pub type Fault = out_of_range(Figure) | breaks(Rule)
 
-pub type Aircraft { pub readonly sheet: Sheet }
+pub type Aircraft { pub readonly sheet: Sheet, pub readonly endurance: Frozen<Endurance> }
   claim every figure: Figure { is_in_range(@sheet, figure) }
   claim every rule: Rule { keeps(@sheet, rule) }
+  claim @endurance.rows == @sheet.burn and @sheet.burn[0].x <= @sheet.empty
 
 pub fn Aircraft.of(sheet: Sheet) -> Aircraft? {
   claim (result is none) == not faults(sheet).is_empty()
   claim (result is not none) == makes_sense(sheet)
   claim if result is some(aircraft) { aircraft.sheet == sheet }
 
-  if faults(sheet).is_empty() { Aircraft { sheet } } else { none }
+  if not faults(sheet).is_empty() { return none }
+  Aircraft { sheet, endurance: Frozen.of(Endurance.of(sheet.burn)) }
 }
 
 // The sheets that are accepted, said apart from the checks, so that those can't refuse too much or

@@ -1,12 +1,11 @@
 // How much fuel a spell of flying takes. Fuel has weight, and weight burns fuel, so the sum runs
-// backward from the end of the spell: each half hour carries the fuel for all those after it.
+// backward from the end of the spell: each kilogram carries all those that are burned after it.
 import ./aircraft { Aircraft, thirstiest }
-import ./burn_laws { one_stage, staged, steady }
+import ./burn_laws { fuel_for, rate_at, rate_is_read }
 import ./curve
 import ./readings { is_burn_between }
 
 pub const hour = 3600
-pub const stage = 1800
 
 // Kilograms an hour at this weight. The table reaches the maximum takeoff weight, so a weight past
 // its last row belongs to a load that will be turned down, whatever it's said to burn.
@@ -27,45 +26,27 @@ pub fn rate(aircraft: Aircraft, weight: Int) -> Int {
     if row.x >= weight { row.y >= result }
   }
 
-  claim 1 <= result <= thirstiest
+  claim 1 <= result <= thirstiest and result == rate_at(table_rows, weight)
   claim never panics
   claim terminates
 
   rows = aircraft.sheet.burn
+  proof rate_is_read(rows, weight)
   curve.read(rows, min(weight, rows[rows.size - 1].x), :up)
 }
 
 // The fuel that `seconds` would take if the aircraft stayed at this weight, rounded up.
 pub fn at_steady_weight(aircraft: Aircraft, weight: Int, seconds: Int) -> Int {
   proved require weight >= aircraft.sheet.empty and seconds >= 0
-  claim result == steady(aircraft, weight, seconds)
+  claim (result - 1) * 3600 < rate_at(aircraft.sheet.burn, weight) * seconds <= result * 3600
 
   (rate(aircraft, weight) * seconds).ceil_div(hour)
-}
-
-// A stage is short enough to be flown at the weight that it has halfway through.
-fn for_stage(aircraft: Aircraft, end_weight: Int, seconds: Int) -> Int {
-  proved require end_weight >= aircraft.sheet.empty and seconds >= 0
-  claim result == one_stage(aircraft, end_weight, seconds)
-
-  halfway = end_weight + at_steady_weight(aircraft, end_weight, seconds) / 2
-  at_steady_weight(aircraft, halfway, seconds)
 }
 
 // The fuel that it takes to fly for `seconds` and then weigh `end_weight`.
 pub fn for_spell(aircraft: Aircraft, end_weight: Int, seconds: Int) -> Int {
   proved require end_weight >= aircraft.sheet.empty and seconds >= 0
-  claim result == staged(aircraft, end_weight, seconds)
+  claim result == fuel_for(aircraft.sheet.burn, end_weight, seconds * 1_000_000)
 
-  var weight = end_weight, left = seconds
-  while left > 0 {
-    invariant weight + staged(aircraft, weight, left)
-      == end_weight + staged(aircraft, end_weight, seconds)
-
-    flown = min(left, stage)
-    weight += for_stage(aircraft, weight, flown)
-    left -= flown
-  }
-
-  weight - end_weight
+  aircraft.endurance.fuel(end_weight, seconds * 1_000_000)
 }

@@ -1,15 +1,36 @@
 import ./curve { Point }
-import ./samples { plain_sarus, sarus_with }
+import ./model { weight_before }
+import ./samples { Bends, bent_rows, plain_sarus, sarus_with }
 
 test "the rate is read from the table" {
   expect rate(plain_sarus(), 50_000) == 2100
   expect rate(plain_sarus(), 65_000) == 2580
 }
 
-test "half an hour is flown at the weight that it has halfway through" {
-  // 2,100 kg/h would take 1,050 kg, so it weighs 50,525 kg halfway, and burns 2,116 kg/h.
-  expect for_spell(plain_sarus(), 50_000, 1800) == 1058
-  expect for_spell(plain_sarus(), 50_000, 0) == 0
+test "each kilogram is burned at the rate for its own weight" {
+  // The last 600 kg take half an hour at 1,200 kg/h, and those above them go three times as fast.
+  rows = [(0, 1200), (50_600, 1200), (50_601, 3600), (80_000, 3600)]
+  stepped = sarus_with(it => it.burn = rows.map(((x, y)) => Point { x, y }))
+  expect [0, 1, 1800, 1801, 3600].map(time => for_spell(stepped, 50_000, time))
+    == [0, 1, 600, 601, 2400]
+}
+
+type EndWeight = Int where 41_000 <= it <= 80_000
+type Seconds = Int where 0 <= it <= 36_000
+
+test "on any burn table, a spell's fuel lasts, and next to none is left" (
+  bends: Bends,
+  end_weight: EndWeight,
+  seconds: Seconds,
+) {
+  rows = bent_rows(bends)
+  fuel = for_spell(sarus_with(it => it.burn = rows), end_weight, seconds)
+  (start, end, hours) = (F64(end_weight + fuel), F64(end_weight), F64(seconds) / 3600.0)
+  expect start >= weight_before(rows, end, hours) - 0.000_001
+
+  // Rounding can leave 1 kg for each hour's rate, 1 kg at each end, and a microsecond a kilogram.
+  left = hours + 2.0 + F64(fuel) / 100_000.0
+  expect start <= weight_before(rows, end + left, hours)
 }
 
 test "if weight makes no difference, nor does carrying the fuel" {
@@ -18,13 +39,13 @@ test "if weight makes no difference, nor does carrying the fuel" {
 }
 
 // An aircraft that burns 4% of its weight an hour weighs e^(0.04 t) times as much t hours earlier.
-test "the stages agree with Breguet's range equation" {
+test "the fuel agrees with Breguet's range equation" {
   minutes = each(10, 45, 180, 333, 600)
   aircraft = sarus_with(it => it.burn = [Point { x: 1000, y: 40 }, Point { x: 90_000, y: 3600 }])
   exact = 50_000.0 * ((0.04 * F64(minutes) / 60.0).exp() - 1.0)
 
-  // Each stage rounds up its rate and then its fuel, so it's never short, and is about 1 kg over at
-  // most.
-  stages = F64(minutes.ceil_div(30))
-  expect 0.0 <= F64(for_spell(aircraft, 50_000, minutes * 60)) - exact <= stages
+  // The rate and the fuel are rounded up, so it's never short, and is at most 1 kg over for each
+  // half hour.
+  half_hours = F64(minutes.ceil_div(30))
+  expect 0.0 <= F64(for_spell(aircraft, 50_000, minutes * 60)) - exact <= half_hours
 }

@@ -92,6 +92,21 @@ pub fn read(points: [Point], x: Int, rounding: Rounding) -> Entry {
   between(points[row], points[row + 1], x, rounding)
 }
 
+// How far a rising line can be followed from `x`, within its stretch, before it reads any higher
+// when it's rounded up.
+pub fn level_until(points: [Point], x: Int) -> Int {
+  proved require is_in_order(points)
+    and never_falls(points)
+    and points[0].x <= x <= points[points.size - 1].x
+  claim x <= result <= points[points.size - 1].x
+  claim read(points, result, :up) == read(points, x, :up)
+
+  row = row_before(points, x)
+  (left, right) = (points[row], points[row + 1])
+  if left.y == right.y { return right.x }
+  left.x + (between(left, right, x, :up) - left.y) * (right.x - left.x) / (right.y - left.y)
+}
+
 pub proof fn reading_never_falls(points: [Point], low: Int, high: Int, rounding: Rounding) {
   require is_in_order(points) and never_falls(points)
   require points[0].x <= low <= high <= points[points.size - 1].x

@@ -1,7 +1,9 @@
 import ./samples { hot_delhi, plain_sarus }
 
+const sarus = plain_sarus()
+
 fn limit_at(temperature: Int, elevation: Int) -> Int {
-  takeoff_limit(plain_sarus(), Flight { ..hot_delhi, runway: Runway { temperature, elevation } })
+  takeoff_limit(sarus, Flight { ..hot_delhi, runway: Runway { temperature, elevation } })
 }
 
 test "the runway table is read along both of its sides" {

@@ -2,7 +2,7 @@
 // planned for: a late arrival, a diversion, and then a wait over the other airport.
 import ./aircraft { Aircraft }
 import ./burn { hour }
-import ./burn_laws { fuel_has_weight }
+import ./burn_laws { fuel_has_weight, rate_at }
 import ./flight { Flight, covers }
 import ./fuel_laws { is_needed }
 import ./sheet { Sheet }
@@ -56,11 +56,11 @@ pub fn needed(aircraft: Aircraft, times: Times, payload: Int) -> Fuel {
   claim is_needed(result, aircraft, times, payload)
 
   // However heavy the payload, the final reserve can't run dry before its time is up.
-  claim result.final_reserve
-    >= burn.at_steady_weight(aircraft, aircraft.sheet.empty + payload, times.final_reserve)
+  claim result.final_reserve * 3600
+    >= rate_at(aircraft.sheet.burn, aircraft.sheet.empty + payload) * times.final_reserve
 
   zero_fuel = aircraft.sheet.empty + payload
-  proof fuel_has_weight(aircraft, zero_fuel, zero_fuel, times.final_reserve)
+  proof fuel_has_weight(aircraft.sheet.burn, zero_fuel, zero_fuel, times.final_reserve * 1_000_000)
   final_reserve = burn.for_spell(aircraft, zero_fuel, times.final_reserve)
   diversion = burn.for_spell(aircraft, zero_fuel + final_reserve, times.diversion)
   contingency = burn.for_spell(aircraft, zero_fuel + final_reserve + diversion, times.contingency)
@@ -75,6 +75,11 @@ pub fn to_carry_fuel(aircraft: Aircraft, times: Times, payload: Int) -> Int {
   claim result >= 0
 
   (zero_fuel, fuel) = (aircraft.sheet.empty + payload, needed(aircraft, times, payload))
-  proof fuel_has_weight(aircraft, zero_fuel, zero_fuel + fuel.reserves(), times.trip)
+  proof fuel_has_weight(
+    aircraft.sheet.burn,
+    zero_fuel,
+    zero_fuel + fuel.reserves(),
+    times.trip * 1_000_000,
+  )
   fuel.trip - burn.at_steady_weight(aircraft, zero_fuel, times.trip)
 }

@@ -1,20 +1,27 @@
 // What a payload needs and what it weighs, as the proofs see them. None of this runs.
 import ./aircraft { Aircraft }
-import ./burn_laws { heavier_burns_no_less, staged }
+import ./burn_laws { fuel_for, heavier_burns_no_less }
 import ./fuel { Fuel, Times }
 import ./limits { Limit, Weights }
 
 pub spec data Needs { trip: Int, contingency: Int, diversion: Int, final_reserve: Int }
+
+spec fn spell(aircraft: Aircraft, end_weight: Int, seconds: Int) -> Int {
+  require end_weight >= aircraft.sheet.empty
+  claim result >= 0
+
+  fuel_for(aircraft.sheet.burn, end_weight, seconds * 1_000_000)
+}
 
 // Each part is enough for its own time, with the payload and all the later parts on board.
 pub spec fn needs(aircraft: Aircraft, times: Times, payload: Int) -> Needs {
   require payload >= 0
 
   dry = aircraft.sheet.empty + payload
-  final_reserve = staged(aircraft, dry, times.final_reserve)
-  diversion = staged(aircraft, dry + final_reserve, times.diversion)
-  contingency = staged(aircraft, dry + final_reserve + diversion, times.contingency)
-  trip = staged(aircraft, dry + final_reserve + diversion + contingency, times.trip)
+  final_reserve = spell(aircraft, dry, times.final_reserve)
+  diversion = spell(aircraft, dry + final_reserve, times.diversion)
+  contingency = spell(aircraft, dry + final_reserve + diversion, times.contingency)
+  trip = spell(aircraft, dry + final_reserve + diversion + contingency, times.trip)
   Needs { trip, contingency, diversion, final_reserve }
 }
 
@@ -61,13 +68,20 @@ pub proof fn payload_never_saves_fuel(aircraft: Aircraft, times: Times, less: In
   claim small.contingency <= large.contingency and small.trip <= large.trip
 
   holds = (aircraft.sheet.empty + less, aircraft.sheet.empty + more)
-  heavier_burns_no_less(aircraft, holds.0, holds.1, times.final_reserve)
+  heavier_spell(aircraft, holds.0, holds.1, times.final_reserve)
   diverts = (holds.0 + small.final_reserve, holds.1 + large.final_reserve)
-  heavier_burns_no_less(aircraft, diverts.0, diverts.1, times.diversion)
+  heavier_spell(aircraft, diverts.0, diverts.1, times.diversion)
   is_late = (diverts.0 + small.diversion, diverts.1 + large.diversion)
-  heavier_burns_no_less(aircraft, is_late.0, is_late.1, times.contingency)
+  heavier_spell(aircraft, is_late.0, is_late.1, times.contingency)
   lands = (is_late.0 + small.contingency, is_late.1 + large.contingency)
-  heavier_burns_no_less(aircraft, lands.0, lands.1, times.trip)
+  heavier_spell(aircraft, lands.0, lands.1, times.trip)
+}
+
+proof fn heavier_spell(aircraft: Aircraft, light: Int, heavy: Int, seconds: Int) {
+  require aircraft.sheet.empty <= light <= heavy
+  claim spell(aircraft, light, seconds) <= spell(aircraft, heavy, seconds)
+
+  heavier_burns_no_less(aircraft.sheet.burn, light, heavy, seconds * 1_000_000, seconds * 1_000_000)
 }
 
 pub proof fn lighter_fits_too(

@@ -8,8 +8,8 @@ pub view Method() {
         " The flight runs late, diverts against the wind, and then waits over the other airport for as long as the final reserve lasts."
       </li>
       <li>
-        <b>"Work backward, half an hour at a time."</b>
-        " Each half hour has to carry the fuel for all those after it, and a heavier aircraft burns more. The fuel burned to carry fuel is what the trip would save if fuel weighed nothing."
+        <b>"Work backward, a kilogram at a time."</b>
+        " Each kilogram has to carry all those that are burned after it, and a heavier aircraft burns more. The fuel burned to carry fuel is what the trip would save if fuel weighed nothing."
       </li>
       <li>
         <b>"Find the heaviest payload that keeps every limit."</b>

@@ -1,6 +1,7 @@
 import ./curve { Point }
 import ./flight { Runway }
-import ./samples { plain_sarus, sarus_with }
+import ./model
+import ./samples { Bends, bent_rows, plain_sarus, sarus_with }
 import ./sheet { sarus }
 
 // This burns 2,400 kg/h at any weight, so its plans can be worked out by hand. With no wind, 2,255
@@ -61,32 +62,33 @@ test "with full tanks, only a lighter aircraft goes farther" {
   expect 14_995 <= made.fuel.total() <= 15_000
 }
 
-// The model flies forward in steps of a few seconds, where the planner works backward by half
-// hours.
+// This flies forward in steps of a few seconds, where the planner works backward.
 fn weight_after(sheet: Sheet, start: F64, hours: F64) -> F64 {
   var weight = start
+  step = hours / 2000.0
   for _ in 0..2000 {
-    above = sheet.burn.find_where(row => F64(row.x) > weight) else panic("off the table")
-    (low, high) = (sheet.burn[above - 1], sheet.burn[above])
-    share = (weight - F64(low.x)) / F64(high.x - low.x)
-    weight -= (F64(low.y) + share * F64(high.y - low.y)) * hours / 2000.0
+    halfway = weight - model.burn_at(sheet.burn, weight) * step / 2.0
+    weight -= model.burn_at(sheet.burn, halfway) * step
   }
 
   weight
 }
 
-// A half hour that straddles a bend in the burn table can come out up to 0.6 kg low, so a plan is
-// held to the whole kilograms that it's written in.
-fn fly_forward(flight: Flight) {
-  :flies(made) = plan(plain_sarus(), flight) else return
+fn fly_forward(aircraft: Aircraft, flight: Flight) {
+  :flies(made) = plan(aircraft, flight) else return
 
-  trip = F64(flight.distance) / F64(820 + flight.tailwind) + 0.25
-  landing = weight_after(sarus, F64(made.weights.takeoff), trip)
-  expect -1.0 < landing - F64(made.weights.landing) < 15.0
+  hours = model.hours_for(flight)
+  landing = weight_after(aircraft.sheet, F64(made.weights.takeoff), hours.trip)
+  expect 0.0 <= landing - F64(made.weights.landing) < 15.0
 
-  ending = 0.05 * trip + F64(flight.diversion) / F64(820 - flight.tailwind.abs()) + 0.25 + 0.5
-  left = weight_after(sarus, landing, ending) - F64(41_000 + made.payload)
-  expect -1.0 < left < 25.0
+  ending = hours.contingency + hours.diversion + hours.final_reserve
+  left = weight_after(aircraft.sheet, landing, ending) - F64(41_000 + made.payload)
+  expect 0.0 <= left < 25.0
+}
+
+fn bent_sarus() -> Aircraft {
+  rows = [(40_000, 1850), (60_000, 2400), (60_100, 3000), (80_000, 3180)]
+  sarus_with(it => it.burn = rows.map(((x, y)) => Point { x, y }))
 }
 
 type Distance = Int where 200 <= it <= 6000
@@ -102,9 +104,42 @@ test "flown forward, a plan lands with its reserves, and those last through the 
   temperature: Temperature,
   elevation: Elevation,
 ) {
-  fly_forward(Flight { distance, tailwind, diversion, runway: Runway { temperature, elevation } })
+  flight = Flight { distance, tailwind, diversion, runway: Runway { temperature, elevation } }
+  fly_forward(plain_sarus(), flight)
+  fly_forward(bent_sarus(), flight)
+}
+
+test "on any burn table, the model needs no more fuel for a plan's load, and keeps every limit" (
+  bends: Bends,
+  distance: Distance,
+  tailwind: Wind,
+  diversion: Diversion,
+  temperature: Temperature,
+  elevation: Elevation,
+) {
+  aircraft = sarus_with(it => it.burn = bent_rows(bends))
+  flight = Flight { distance, tailwind, diversion, runway: Runway { temperature, elevation } }
+  :flies(made) = plan(aircraft, flight) else return
+
+  // The model's own arithmetic is only good to about a milligram.
+  (sheet, milligram) = (aircraft.sheet, 0.000_001)
+  trip = model.hours_for(flight).trip
+  expect model.weight_before(sheet.burn, F64(made.weights.landing), trip)
+    < F64(made.weights.takeoff) + milligram
+  flown = model.journey(flight, made.payload, sheet: sheet)
+  expect flown.landing < F64(made.weights.landing) + milligram
+  expect Limit.all.all(limit => model.spare(flight, made.payload, limit, sheet: sheet) > -milligram)
+}
+
+test "a sharp bend in the burn table doesn't sell a seat that the fuel can't carry" {
+  aircraft = bent_sarus()
+  flight = Flight { ..model.from_delhi, distance: 2000 }
+  :flies(made) = plan(aircraft, flight) else panic("the flight is grounded")
+  expect model.worked(flight, sheet: aircraft.sheet).passengers == 152
+  expect made.load.passengers == 152
+  fly_forward(aircraft, flight)
 }
 
 test "rounding doesn't leave a long flight short of fuel" {
-  fly_forward(Flight { distance: 4538, tailwind: 1, diversion: 2, runway: none })
+  fly_forward(plain_sarus(), Flight { distance: 4538, tailwind: 1, diversion: 2, runway: none })
 }
