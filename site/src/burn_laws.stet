@@ -130,3 +130,39 @@ pub proof fn fuel_has_weight(rows: [Point], lightest: Int, end_weight: Int, time
   heavier_is_thirstier(rows, lightest, end_weight + 1)
   prove time <= fuel * kilogram_lasts(rows, lightest)
 }
+
+// What the aircraft weighs after flying for `time`. This goes forward, as a real flight does, and a
+// kilogram that's been started on counts as gone.
+pub spec fn weight_after(rows: [Point], weight: Int, time: Int) -> Int {
+  require is_burn_table(rows)
+  decreases max(time, 0)
+
+  if time <= 0 { return weight }
+  weight_after(rows, weight - 1, time - kilogram_lasts(rows, weight))
+}
+
+// Fuel that was counted backward is burned to the last kilogram, and no further.
+pub proof fn fuel_lasts(rows: [Point], end_weight: Int, time: Int) {
+  require is_burn_table(rows) and end_weight >= rows[0].x
+
+  spec start = end_weight + fuel_for(rows, end_weight, time)
+  claim weight_after(rows, start, time) == end_weight
+
+  if time <= 0 { return }
+  heavier_is_thirstier(rows, end_weight + 1, start)
+  burns_down_to(rows, start, end_weight, time)
+}
+
+proof fn burns_down_to(rows: [Point], start: Int, end: Int, time: Int) {
+  require is_burn_table(rows) and rows[0].x <= end < start
+  require time_left(rows, start) - time_left(rows, end + 1)
+    < time
+    <= time_left(rows, start) - time_left(rows, end)
+  claim weight_after(rows, start, time) == end
+  decreases start - end
+
+  time_between(rows, end + 1, start)
+  if start > end + 1 {
+    burns_down_to(rows, start - 1, end, time - kilogram_lasts(rows, start))
+  }
+}

@@ -3,7 +3,7 @@ import ./aircraft { Aircraft }
 import ./flight { Flight, covers }
 import ./fuel { Fuel, needed, times }
 import ./limits { Limit, Weights, allowed_weights, weights_with }
-import ./promises { can_fly, is_right }
+import ./promises { a_safe_plan_lands, can_fly, is_right }
 import ./sheet { Sheet }
 
 pub data Load { passengers: Int, cargo: Int }
@@ -52,14 +52,17 @@ pub fn plan(aircraft: Aircraft, flight: Flight) -> Outcome {
     none => []
   }
 
-  :flies(Plan {
+  made = Plan {
     load,
     payload,
     fuel: needed(aircraft, flown, payload),
     weights: weights_with(aircraft, flown, payload),
     allowed,
     binding,
-  })
+  }
+
+  proof a_safe_plan_lands(made, aircraft, flight)
+  :flies(made)
 }
 
 fn board(aircraft: Aircraft, allowance: Int) -> Load {

@@ -1,6 +1,7 @@
 // What every plan promises, in the terms of the aircraft's sheet. plan.stet is proved to keep
 // these.
 import ./aircraft { Aircraft }
+import ./burn_laws { fuel_lasts, weight_after }
 import ./flight { Flight, covers, runway_limit }
 import ./fuel { times }
 import ./fuel_laws { can_carry, demand, is_needed }
@@ -23,6 +24,7 @@ pub spec fn is_right(outcome: Outcome, aircraft: Aircraft, flight: Flight) -> Bo
 
   match outcome {
     :flies(made) => is_safe(made, aircraft, flight)
+      and lands_with_reserves(made, aircraft, flight)
       and is_fullest(made.load, aircraft, flight)
       and names_what_binds(made, aircraft, flight)
       and made.allowed == allowed_weights(aircraft, flight)
@@ -48,6 +50,35 @@ pub spec fn is_safe(made: Plan, aircraft: Aircraft, flight: Flight) -> Bool {
     and made.weights.tanks == fuel.taxi + fuel.trip + reserves <= sheet.tanks
     and made.weights.takeoff == takeoff <= sheet.max_takeoff
     and (if flight.runway is some(runway) { takeoff <= runway_limit(aircraft, runway) })
+}
+
+// Flown forward from takeoff, it lands at the weight that was planned, with all of its reserves. If
+// it's late and then diverts, the final reserve is still whole, and that lasts for its own time.
+pub spec fn lands_with_reserves(made: Plan, aircraft: Aircraft, flight: Flight) -> Bool {
+  require covers(aircraft, flight)
+
+  (rows, flown, second) = (aircraft.sheet.burn, times(aircraft, flight), 1_000_000)
+  dry = aircraft.sheet.empty + weight_of(aircraft, made.load.passengers, made.load.cargo)
+  takeoff = dry + made.weights.tanks - aircraft.sheet.taxi
+  on_time = weight_after(rows, takeoff, flown.trip * second)
+  late = weight_after(rows, on_time, flown.contingency * second)
+  diverted = weight_after(rows, late, flown.diversion * second)
+  on_time == made.weights.landing
+    and on_time - dry == made.fuel.contingency + made.fuel.diversion + made.fuel.final_reserve
+    and diverted - dry == made.fuel.final_reserve
+    and weight_after(rows, diverted, flown.final_reserve * second) == dry
+}
+
+pub proof fn a_safe_plan_lands(made: Plan, aircraft: Aircraft, flight: Flight) {
+  require covers(aircraft, flight) and is_safe(made, aircraft, flight)
+  claim lands_with_reserves(made, aircraft, flight)
+
+  (rows, flown, fuel) = (aircraft.sheet.burn, times(aircraft, flight), made.fuel)
+  dry = made.weights.zero_fuel
+  fuel_lasts(rows, dry, flown.final_reserve * 1_000_000)
+  fuel_lasts(rows, dry + fuel.final_reserve, flown.diversion * 1_000_000)
+  fuel_lasts(rows, dry + fuel.final_reserve + fuel.diversion, flown.contingency * 1_000_000)
+  fuel_lasts(rows, made.weights.landing, flown.trip * 1_000_000)
 }
 
 // No seat is left empty that could be filled, even by leaving out the cargo. After that, no cargo
