@@ -67,21 +67,40 @@ pub proof fn payload_never_saves_fuel(aircraft: Aircraft, times: Times, less: In
   claim small.final_reserve <= large.final_reserve and small.diversion <= large.diversion
   claim small.contingency <= large.contingency and small.trip <= large.trip
 
-  holds = (aircraft.sheet.empty + less, aircraft.sheet.empty + more)
-  heavier_spell(aircraft, holds.0, holds.1, times.final_reserve)
-  diverts = (holds.0 + small.final_reserve, holds.1 + large.final_reserve)
-  heavier_spell(aircraft, diverts.0, diverts.1, times.diversion)
-  is_late = (diverts.0 + small.diversion, diverts.1 + large.diversion)
-  heavier_spell(aircraft, is_late.0, is_late.1, times.contingency)
-  lands = (is_late.0 + small.contingency, is_late.1 + large.contingency)
-  heavier_spell(aircraft, lands.0, lands.1, times.trip)
+  time_never_saves_fuel(aircraft, times, times, less, more)
 }
 
-proof fn heavier_spell(aircraft: Aircraft, light: Int, heavy: Int, seconds: Int) {
-  require aircraft.sheet.empty <= light <= heavy
-  claim spell(aircraft, light, seconds) <= spell(aircraft, heavy, seconds)
+// The same holds if the heavier flight takes longer too.
+pub proof fn time_never_saves_fuel(
+  aircraft: Aircraft,
+  short: Times,
+  long: Times,
+  less: Int,
+  more: Int,
+) {
+  require 0 <= less <= more and short.trip <= long.trip and short.contingency <= long.contingency
+  require short.diversion <= long.diversion and short.final_reserve <= long.final_reserve
 
-  heavier_burns_no_less(aircraft.sheet.burn, light, heavy, seconds * 1_000_000, seconds * 1_000_000)
+  spec small = needs(aircraft, short, less)
+  spec large = needs(aircraft, long, more)
+  claim small.final_reserve <= large.final_reserve and small.diversion <= large.diversion
+  claim small.contingency <= large.contingency and small.trip <= large.trip
+
+  holds = (aircraft.sheet.empty + less, aircraft.sheet.empty + more)
+  heavier_spell(aircraft, holds.0, holds.1, short.final_reserve, long.final_reserve)
+  diverts = (holds.0 + small.final_reserve, holds.1 + large.final_reserve)
+  heavier_spell(aircraft, diverts.0, diverts.1, short.diversion, long.diversion)
+  is_late = (diverts.0 + small.diversion, diverts.1 + large.diversion)
+  heavier_spell(aircraft, is_late.0, is_late.1, short.contingency, long.contingency)
+  lands = (is_late.0 + small.contingency, is_late.1 + large.contingency)
+  heavier_spell(aircraft, lands.0, lands.1, short.trip, long.trip)
+}
+
+proof fn heavier_spell(aircraft: Aircraft, light: Int, heavy: Int, short: Int, long: Int) {
+  require aircraft.sheet.empty <= light <= heavy and short <= long
+  claim spell(aircraft, light, short) <= spell(aircraft, heavy, long)
+
+  heavier_burns_no_less(aircraft.sheet.burn, light, heavy, short * 1_000_000, long * 1_000_000)
 }
 
 pub proof fn lighter_fits_too(
