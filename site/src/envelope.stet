@@ -3,6 +3,7 @@ import ./aircraft { Aircraft }
 import ./flight { Flight, covers, span_of }
 import ./limits { Limit }
 import ./plan { plan }
+import ./promises { is_best_payload }
 
 const samples = 40
 
@@ -12,9 +13,19 @@ pub data Reading { distance: Int, payload: Int, limit: Limit? }
 // A part of the line along which one limit binds.
 pub data Stretch { limit: Limit?, readings: List<Reading> }
 
+spec fn is_true(reading: Reading, aircraft: Aircraft, flight: Flight) -> Bool {
+  is_best_payload(reading.payload, aircraft, Flight { ..flight, distance: reading.distance })
+}
+
 // The most payload at each distance that the table covers, for as far as the aircraft can fly. The
 // flight's own distance plays no part.
 pub fn trace(aircraft: Aircraft, flight: Flight) -> List<Stretch> {
+  claim every stretch in result {
+    not stretch.readings.is_empty() and every reading in stretch.readings {
+      reading.limit == stretch.limit and is_true(reading, aircraft, flight)
+    }
+  }
+
   var stretches = List<Stretch>()
   for reading in readings(aircraft, flight) {
     if stretches.last() is some(last) and last.limit == reading.limit {
@@ -29,6 +40,9 @@ pub fn trace(aircraft: Aircraft, flight: Flight) -> List<Stretch> {
 
 // Evenly spaced readings, and one on each side of every corner, so that no corner is cut.
 fn readings(aircraft: Aircraft, flight: Flight) -> List<Reading> {
+  claim every reading in result { is_true(reading, aircraft, flight) }
+  claim every i in 1..result.size { result[i - 1].distance < result[i].distance }
+
   span = span_of(aircraft, :distance)
   var last = read_at(aircraft, flight, span.low) else return []
   var found: List<Reading> = [last]
@@ -64,6 +78,10 @@ fn farthest_alike(aircraft: Aircraft, flight: Flight, from: Reading, goal: Int) 
 }
 
 fn read_at(aircraft: Aircraft, flight: Flight, distance: Int) -> Reading? {
+  claim if result is some(reading) {
+    reading.distance == distance and is_true(reading, aircraft, flight)
+  }
+
   moved = Flight { ..flight, distance }
   if not covers(aircraft, moved) { return none }
   :flies(made) = plan(aircraft, moved) else return none

@@ -4,7 +4,7 @@ import ./aircraft { Aircraft }
 import ./burn { hour }
 import ./burn_laws { fuel_has_weight, rate_at }
 import ./flight { Flight, covers }
-import ./fuel_laws { is_needed }
+import ./fuel_laws { is_needed, needs }
 import ./sheet { Sheet }
 
 pub data Fuel { taxi: Int, trip: Int, contingency: Int, diversion: Int, final_reserve: Int }
@@ -72,6 +72,8 @@ pub fn needed(aircraft: Aircraft, times: Times, payload: Int) -> Fuel {
 // The part of the trip fuel that wouldn't be burned if fuel weighed nothing.
 pub fn to_carry_fuel(aircraft: Aircraft, times: Times, payload: Int) -> Int {
   proved require payload >= 0
+  spec at_zero_fuel = rate_at(aircraft.sheet.burn, aircraft.sheet.empty + payload)
+  claim result == needs(aircraft, times, payload).trip - (at_zero_fuel * times.trip).ceil_div(3600)
   claim result >= 0
 
   (zero_fuel, fuel) = (aircraft.sheet.empty + payload, needed(aircraft, times, payload))

@@ -3,7 +3,7 @@ import ./aircraft { Aircraft }
 import ./flight { Flight, covers }
 import ./fuel { Fuel, needed, times }
 import ./limits { Limit, Weights, allowed_weights, weights_with }
-import ./promises { a_safe_plan_lands, can_fly, is_right }
+import ./promises { a_safe_plan_lands, can_fly, is_best, is_best_payload, is_right }
 import ./sheet { Sheet }
 
 pub data Load { passengers: Int, cargo: Int }
@@ -30,6 +30,11 @@ fn full_load(sheet: Sheet) -> Load { Load { passengers: sheet.seats, cargo: shee
 
 // The most that the aircraft could carry if it needed no fuel.
 pub fn most_payload(aircraft: Aircraft) -> Int {
+  spec typed = aircraft.sheet
+  spec room = typed.max_zero_fuel - typed.empty
+  spec people = min(typed.seats, room / (typed.person + typed.bags)) * (typed.person + typed.bags)
+  claim result == min(people + typed.hold, room)
+
   sheet = aircraft.sheet
   board(aircraft, sheet.max_zero_fuel - sheet.empty).weight(sheet)
 }
@@ -37,6 +42,10 @@ pub fn most_payload(aircraft: Aircraft) -> Int {
 pub fn plan(aircraft: Aircraft, flight: Flight) -> Outcome {
   proved require covers(aircraft, flight)
   claim is_right(result, aircraft, flight)
+  claim if result is :flies(made) {
+    is_best(made.load, aircraft, flight) and is_best_payload(made.payload, aircraft, flight)
+  }
+
   claim (result is :flies(_)) == can_fly(aircraft, flight, 0)
 
   sheet = aircraft.sheet

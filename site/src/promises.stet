@@ -92,6 +92,22 @@ pub spec fn is_fullest(load: Load, aircraft: Aircraft, flight: Flight) -> Bool {
     and (load.cargo == aircraft.sheet.hold or not can_fly(aircraft, flight, with_more_cargo))
 }
 
+// Whether a chart's load is the one that a plan would have: it can be flown, and nothing more can.
+pub spec fn is_best(load: Load, aircraft: Aircraft, flight: Flight) -> Bool {
+  covers(aircraft, flight)
+    and 0 <= load.passengers <= aircraft.sheet.seats
+    and 0 <= load.cargo <= aircraft.sheet.hold
+    and can_fly(aircraft, flight, weight_of(aircraft, load.passengers, load.cargo))
+    and is_fullest(load, aircraft, flight)
+}
+
+// The same, for a chart that only shows the load's weight.
+pub spec fn is_best_payload(payload: Int, aircraft: Aircraft, flight: Flight) -> Bool {
+  any load: Load {
+    is_best(load, aircraft, flight) and payload == weight_of(aircraft, load.passengers, load.cargo)
+  }
+}
+
 // Unless the aircraft is full, a limit is named. Those named are just the ones that another
 // kilogram of cargo would break, or another passenger if the hold is full.
 pub spec fn names_what_binds(made: Plan, aircraft: Aircraft, flight: Flight) -> Bool {
