@@ -3,9 +3,13 @@
 import ./aircraft { Aircraft, thirstiest }
 import ./burn_laws { fuel_for, rate_at, rate_is_read }
 import ./curve
+import ./endurance { far_too_heavy }
 import ./readings { is_burn_between }
 
 pub const hour = 3600
+
+// The longest route takes some 200 hours at the slowest ground speed, so every time fits.
+pub type Seconds = Int where 0 <= it <= 1_000_000
 
 // Kilograms an hour at this weight. The table reaches the maximum takeoff weight, so a weight past
 // its last row belongs to a load that will be turned down, whatever it's said to burn.
@@ -44,8 +48,8 @@ pub fn at_steady_weight(aircraft: Aircraft, weight: Int, seconds: Int) -> Int {
 }
 
 // The fuel that it takes to fly for `seconds` and then weigh `end_weight`.
-pub fn for_spell(aircraft: Aircraft, end_weight: Int, seconds: Int) -> Int {
-  proved require end_weight >= aircraft.sheet.empty and seconds >= 0
+pub fn for_spell(aircraft: Aircraft, end_weight: Int, seconds: Seconds) -> Int {
+  proved require aircraft.sheet.empty <= end_weight <= far_too_heavy
   claim result == fuel_for(aircraft.sheet.burn, end_weight, seconds * 1_000_000)
 
   aircraft.endurance.fuel(end_weight, seconds * 1_000_000)

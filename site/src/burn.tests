@@ -16,12 +16,12 @@ test "each kilogram is burned at the rate for its own weight" {
 }
 
 type EndWeight = Int where 41_000 <= it <= 80_000
-type Seconds = Int where 0 <= it <= 36_000
+type Spell = Int where 0 <= it <= 36_000
 
 test "on any burn table, a spell's fuel lasts, and next to none is left" (
   bends: Bends,
   end_weight: EndWeight,
-  seconds: Seconds,
+  seconds: Spell,
 ) {
   rows = bent_rows(bends)
   fuel = for_spell(sarus_with(it => it.burn = rows), end_weight, seconds)

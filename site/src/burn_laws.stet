@@ -47,7 +47,7 @@ pub proof fn rate_is_read(rows: [Point], weight: Int) {
 // all of it is burned at its heaviest moment's rate, and the time is rounded down.
 pub spec fn kilogram_lasts(rows: [Point], weight: Int) -> Int {
   require is_burn_table(rows)
-  claim 1 <= result <= 3_600_000_000 and result * rate_at(rows, weight) <= 3_600_000_000
+  claim 120_000 <= result <= 3_600_000_000 and result * rate_at(rows, weight) <= 3_600_000_000
 
   3_600_000_000 / rate_at(rows, weight)
 }
@@ -56,7 +56,7 @@ pub spec fn kilogram_lasts(rows: [Point], weight: Int) -> Int {
 // one weight to another is the difference of two of these.
 pub spec fn time_left(rows: [Point], weight: Int) -> Int {
   require is_burn_table(rows)
-  claim result >= 0
+  claim 0 <= result <= max(weight - rows[0].x, 0) * 3_600_000_000
   decreases max(weight - rows[0].x, 0)
 
   if weight <= rows[0].x { return 0 }
@@ -67,6 +67,7 @@ pub spec fn time_left(rows: [Point], weight: Int) -> Int {
 pub spec fn fuel_for(rows: [Point], end_weight: Int, time: Int) -> Int {
   require is_burn_table(rows) and end_weight >= rows[0].x
   claim result >= 0 and (result == 0) == (time <= 0)
+  claim result == 0 or (result - 1) * 120_000 < time
   claim time_left(rows, end_weight + result) - time_left(rows, end_weight) >= time
   claim result == 0 or time_left(rows, end_weight + result - 1) - time_left(rows, end_weight) < time
   decreases max(time, 0)

@@ -9,6 +9,9 @@ import ./curve { Point }
 
 const microseconds_an_hour = 3_600_000_000
 
+// No load that's tried comes near this, even with all its fuel. With it, no time can overflow.
+pub const far_too_heavy = 100_000_000
+
 // The weights above `floor`, as far as the next band's floor. The last band has no end.
 data Band { floor: Int, time_at_floor: Int, time_a_kilogram: Int }
 
@@ -19,17 +22,14 @@ pub type Endurance { pub readonly rows: List<Point>, bands: List<Band> }
   claim @bands[@bands.size - 1].floor == @rows[@rows.size - 1].x
 
 spec fn is_true(rows: [Point], band: Band) -> Bool {
-  require is_burn_table(rows)
-
-  band.floor >= rows[0].x
+  is_burn_table(rows)
+    and band.floor >= rows[0].x
     and band.time_at_floor == time_left(rows, band.floor)
     and band.time_a_kilogram == kilogram_lasts(rows, band.floor + 1)
 }
 
 spec fn reaches(rows: [Point], band: Band, top: Int) -> Bool {
-  require is_burn_table(rows)
-
-  band.floor < top and kilogram_lasts(rows, top) == band.time_a_kilogram
+  is_burn_table(rows) and band.floor < top and kilogram_lasts(rows, top) == band.time_a_kilogram
 }
 
 pub fn Endurance.of(rows: [Point]) -> Endurance {
@@ -63,7 +63,7 @@ pub fn Endurance.of(rows: [Point]) -> Endurance {
 
 // The fewest kilograms that last for `time`, and leave the aircraft at `end_weight`.
 pub fn Endurance.fuel(self, end_weight: Int, time: Int) -> Int {
-  proved require end_weight >= @rows[0].x
+  proved require @rows[0].x <= end_weight <= far_too_heavy and time <= 1_000_000_000_000
   claim result == fuel_for(@rows, end_weight, time)
 
   if time <= 0 { return 0 }
@@ -80,7 +80,7 @@ pub fn Endurance.fuel(self, end_weight: Int, time: Int) -> Int {
 }
 
 fn Endurance.time_at(self, weight: Int) -> Int {
-  proved require weight >= @rows[0].x
+  proved require @rows[0].x <= weight <= far_too_heavy
   claim result == time_left(@rows, weight) >= 0
 
   index = @bands.partition_point(band => band.floor <= weight) - 1

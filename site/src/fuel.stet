@@ -1,7 +1,7 @@
 // The fuel that a flight has to load. It's worked out backward, from the worst ending that's
 // planned for: a late arrival, a diversion, and then a wait over the other airport.
 import ./aircraft { Aircraft }
-import ./burn { hour }
+import ./burn { Seconds, hour }
 import ./burn_laws { fuel_has_weight, rate_at }
 import ./flight { Flight, covers }
 import ./fuel_laws { is_needed, needs }
@@ -13,8 +13,11 @@ pub data Fuel { taxi: Int, trip: Int, contingency: Int, diversion: Int, final_re
 pub fn Fuel.reserves(self) -> Int { @contingency + @diversion + @final_reserve }
 pub fn Fuel.total(self) -> Int { @taxi + @trip + @reserves() }
 
+// No sheet's full cabin and hold weigh as much as this.
+pub const largest_payload = 1_000_000
+
 // The seconds of flying that each part of the fuel pays for. None depends on the payload.
-pub data Times { trip: Size, contingency: Size, diversion: Size, final_reserve: Size }
+pub data Times { trip: Seconds, contingency: Seconds, diversion: Seconds, final_reserve: Seconds }
 
 pub fn times(aircraft: Aircraft, flight: Flight) -> Times {
   proved require covers(aircraft, flight)
@@ -52,7 +55,7 @@ fn seconds_to_fly(aircraft: Aircraft, distance: Int, tailwind: Int) -> Int {
 }
 
 pub fn needed(aircraft: Aircraft, times: Times, payload: Int) -> Fuel {
-  proved require payload >= 0
+  proved require 0 <= payload <= largest_payload
   claim is_needed(result, aircraft, times, payload)
 
   // However heavy the payload, the final reserve can't run dry before its time is up.
@@ -71,7 +74,7 @@ pub fn needed(aircraft: Aircraft, times: Times, payload: Int) -> Fuel {
 
 // The part of the trip fuel that wouldn't be burned if fuel weighed nothing.
 pub fn to_carry_fuel(aircraft: Aircraft, times: Times, payload: Int) -> Int {
-  proved require payload >= 0
+  proved require 0 <= payload <= largest_payload
   spec at_zero_fuel = rate_at(aircraft.sheet.burn, aircraft.sheet.empty + payload)
   claim result == needs(aircraft, times, payload).trip - (at_zero_fuel * times.trip).ceil_div(3600)
   claim result >= 0

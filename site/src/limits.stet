@@ -1,7 +1,7 @@
 // The four weight limits, and the heaviest payload that keeps them all.
 import ./aircraft { Aircraft }
 import ./flight { Flight, covers, takeoff_limit }
-import ./fuel { Times, needed }
+import ./fuel { Times, largest_payload, needed }
 import ./fuel_laws { can_carry, demand, lighter_fits_too }
 
 pub table Limit | label: Str {
@@ -54,7 +54,7 @@ pub fn allowed_weights(aircraft: Aircraft, flight: Flight) -> Weights {
 // The taxi fuel needs room in the tanks, but is gone by takeoff. The reserves are still on board at
 // the landing.
 pub fn weights_with(aircraft: Aircraft, times: Times, payload: Int) -> Weights {
-  proved require payload >= 0
+  proved require 0 <= payload <= largest_payload
   claim result.takeoff == demand(aircraft, times, payload, :takeoff)
   claim result.landing == demand(aircraft, times, payload, :landing)
   claim result.tanks == demand(aircraft, times, payload, :tanks)
@@ -69,7 +69,7 @@ pub fn weights_with(aircraft: Aircraft, times: Times, payload: Int) -> Weights {
 // The heaviest payload that fits, up to `most`. Payload needs fuel, and that needs more fuel, so
 // this halves the range until it has the answer to the kilogram.
 pub fn heaviest_payload(aircraft: Aircraft, times: Times, allowed: Weights, most: Int) -> Int {
-  proved require most >= 0 and can_carry(aircraft, times, allowed, 0)
+  proved require 0 <= most <= largest_payload and can_carry(aircraft, times, allowed, 0)
   claim 0 <= result <= most
   claim every payload in 0..=most {
     can_carry(aircraft, times, allowed, payload) == (payload <= result)

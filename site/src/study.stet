@@ -32,6 +32,8 @@ pub type Study =
   | not_covered(List<Warning>)
 
 pub fn study(sheet: Sheet, route: Route) -> Study {
+  claim never panics
+  claim terminates
   claim (result is :estimated(_, _))
     == (Aircraft.of(sheet) is some(checked)
       and every field: Field { is_covered(checked, route, field) })
@@ -126,6 +128,8 @@ pub fn warning_for(checked: Aircraft, route: Route, field: Field) -> Warning? {
 }
 
 fn number(route: Route, field: Field) -> Int {
+  proved require route.number(field) is not none
+
   route.number(field) else panic("every field has been read")
 }
 
