@@ -141,14 +141,14 @@ pub fn worked(flight: Flight, sheet: Sheet = sarus) -> Worked {
 
 pub fn nearest(figure: F64) -> Int { figure.round().to_int() else panic("not a number") }
 
-// The Sarus's fuel, in the order that the page lists it: taxi, trip, fuel burned to carry fuel,
+// The fuel, in the order that the page lists it: taxi, trip, fuel burned to carry fuel,
 // contingency, diversion, final reserve and total.
-pub fn fuel_list(flight: Flight) -> List<Int> {
-  flown = journey(flight, worked(flight).payload)
+pub fn fuel_list(flight: Flight, sheet: Sheet = sarus, payload: Int? = none) -> List<Int> {
+  flown = journey(flight, payload else worked(flight, sheet: sheet).payload, sheet: sheet)
   trip = flown.takeoff - flown.landing
-  if_weightless = burn_at(sarus.burn, flown.zero_fuel) * hours_for(flight).trip
+  if_weightless = burn_at(sheet.burn, flown.zero_fuel) * hours_for(flight, sheet: sheet).trip
   [
-    F64(sarus.taxi), trip, trip - if_weightless, flown.landing - flown.diverting,
+    F64(sheet.taxi), trip, trip - if_weightless, flown.landing - flown.diverting,
     flown.diverting - flown.holding, flown.holding - flown.zero_fuel, flown.tanks,
   ].map(nearest)
 }

@@ -1,7 +1,8 @@
+import json
 import test_tabs { BrowserTab, css, open_tab }
 import ./model { from_delhi, worked }
 import ./reading { seats, warnings }
-import ./sheet { sarus }
+import ./sheet { Sheet, sarus }
 
 with test_tabs
 
@@ -43,6 +44,26 @@ test "the runway and burn tables feed the plan" {
   changed.burn[3].y = 3100
   expect worked(from_delhi, sheet: changed).passengers == 164
   expect effect(tab)[0].starts_with("DEL → TRV 164 seats")
+}
+
+test "each column shows, and changes, its own part of the table" {
+  tab = open_editor()
+  expect tab.texts(css(".runway th")) == ["°C", "Sea level", "1,000 m", "2,000 m"]
+  expect tab.texts(css(".runway b"))[..4] == ["0", "77,000", "73,500", "69,000"]
+  expect tab.texts(css(".burn b"))[..2] == ["40,000", "1,850"]
+  edit_cell(tab, ".runway b", "66,600", "66,500")
+  edit_cell(tab, ".runway b", "58,400", "58,300")
+  edit_cell(tab, ".burn b", "70,000", "71,000")
+  tab.click(css(".burn b", text: "71,000"))
+  tab.click("Copy the 71,000 kg row")
+  var changed = copy sarus
+  changed.runway[3].at_1000 = 66_500
+  changed.runway[4].at_2000 = 58_300
+  changed.burn[3].x = 71_000
+  changed.burn.insert(3, changed.burn[3])
+  expect json.decode<Sheet>(tab.stored(:local, "aircraft") else "") == changed
+  expect notes(tab)
+    == ["Each row of the burn table has to be heavier than the last, and burn no less."]
 }
 
 test "a table that makes no sense gives no estimate, on either screen" {
