@@ -5,7 +5,7 @@ import test_tabs { BrowserTab, css, open_tab }
 import ./curve { Point }
 import ./flight { Flight, Runway }
 import ./limits { Limit }
-import ./model { at_temperature, fuel_list, journey, nearest, spare, try_to_work }
+import ./model { at_temperature, fuel_list, journey, nearest, spare, try_to_work, worked }
 import ./reading { are_near, first_number, seats, warnings }
 import ./sheet { Sheet, sarus }
 import ./verdict
@@ -30,6 +30,7 @@ const edited = Sheet {
   taxi: 260,
   contingency_percent: 7,
   reserve_minutes: 45,
+  longest_route: 5000,
   burn: [(40_000, 1850), (60_000, 2400), (60_100, 3000), (80_000, 3180)].map(((x, y)) => Point {
     x,
     y,
@@ -95,6 +96,36 @@ test "each direction's figures are the model's, on the original table and on an 
       fuel_list(flight, sheet: sheet, payload: payload),
     )
   }
+}
+
+fn percent_in(tab: BrowserTab, selector: Str) -> F64 {
+  style = tab.attribute(css(selector), "style") else panic("{selector} has no style")
+  (style.cut(':').1 else "").cut('%').0.trim().to_float() else panic("“{style}” has no percent")
+}
+
+test "the captions, the advice and the diagram's scale follow an edited table" {
+  tab = open_tab("/")
+  tab.store(:local, "aircraft", json.encode(edited))
+  due = worked(model.from_delhi, sheet: edited)
+  full = 100.0 * journey(model.from_delhi, due.payload, sheet: edited).tanks / 16_400.0
+  expect tab.texts(css("[data-leg=home] .key.fuel")) == ["tanks {nearest(full)}% full"]
+  expect tab.has_text(css("[data-leg=home] .verdict"), "66,102 kg, which is 8,098 kg less")
+
+  // At 750 km/h, 2,230 km takes 178 minutes and 190 km takes 15, each with 21 more.
+  expect tab.texts(css(".amount[data-leg=home] small"))
+    == ["3 h 19 min", "14 min", "36 min", "45 min"]
+  expect tab.is_visible("A reserve of 7% of the trip's time")
+
+  cargo = tab.texts(css("[data-leg=home] .cargo"))[0]
+  expect tab.attribute(css("[data-leg=home] .bar.current"), "data-tip")
+    == "44 °C: {due.passengers} seats, {cargo}"
+  back = [31, 32].map(it => worked(at_temperature(model.to_delhi, it), sheet: edited).passengers)
+  expect back[0] == 172 > back[1]
+  expect tab.texts(css(".advice"))[1] == "Every seat is usable at 31 °C or cooler."
+
+  // The axes reach 5,000 km, and 116% of the 19,800 kg that the wings can bear.
+  expect (percent_in(tab, ".plot .route") - 100.0 * 2230.0 / 5000.0).abs() < 0.01
+  expect (percent_in(tab, ".full-cabin") - 100.0 * (1.0 - 172.0 * 101.0 / 22_968.0)).abs() < 0.01
 }
 
 test "a bend in the burn table doesn't put a seat on the page that can't be flown" {
