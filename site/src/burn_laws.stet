@@ -86,7 +86,6 @@ pub proof fn heavier_is_thirstier(rows: [Point], light: Int, heavy: Int) {
     (row_after(rows, min(max(light, first), last)), row_after(rows, min(max(heavy, first), last)))
   prove i <= j
   prove rate_at(rows, light) <= rows[i].y and rows[j - 1].y <= rate_at(rows, heavy)
-  prove rate_at(rows, light) <= rate_at(rows, heavy) by { cases i == j }
 }
 
 // Between two weights, each kilogram lasts no longer than the lightest, and as long as the
@@ -101,7 +100,6 @@ pub proof fn time_between(rows: [Point], light: Int, heavy: Int) {
 
   if heavy == light { return }
   time_between(rows, light, heavy - 1)
-  heavier_is_thirstier(rows, light + 1, heavy)
   heavier_is_thirstier(rows, heavy - 1, heavy)
 }
 
@@ -162,7 +160,6 @@ proof fn burns_down_to(rows: [Point], start: Int, end: Int, time: Int) {
   claim weight_after(rows, start, time) == end
   decreases start - end
 
-  time_between(rows, end + 1, start)
   if start > end + 1 {
     burns_down_to(rows, start - 1, end, time - kilogram_lasts(rows, start))
   }

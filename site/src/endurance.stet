@@ -73,6 +73,8 @@ pub fn Endurance.fuel(self, end_weight: Int, time: Int) -> Int {
   spec fewest = end_weight + fuel_for(@rows, end_weight, time)
   prove start_weight == fewest by {
     if start_weight < fewest { time_between(@rows, start_weight, fewest - 1) }
+
+    // And the same the other way round.
     if fewest < start_weight { time_between(@rows, fewest, start_weight - 1) }
   }
 
@@ -118,7 +120,5 @@ proof fn within_band(endurance: Endurance, index: Int, weight: Int) {
 
   if weight == band.floor { return }
   time_between(rows, band.floor, weight)
-  heavier_is_thirstier(rows, band.floor + 1, weight)
   if index + 1 < bands.size { heavier_is_thirstier(rows, weight, bands[index + 1].floor) }
-  prove kilogram_lasts(rows, weight) == band.time_a_kilogram
 }

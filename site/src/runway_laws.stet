@@ -13,7 +13,6 @@ pub proof fn thinner_air_lifts_no_more(aircraft: Aircraft, thick: Runway, thin: 
   prove keeps(aircraft.sheet, :runway_falls) and keeps(aircraft.sheet, :runway_in_order)
   (i, j) = (row_after(rows, thick.temperature), row_after(rows, thin.temperature))
   (more, less) = (runway_limit(aircraft, thick), runway_limit(aircraft, thin))
-  prove i <= j
   rows_fall(aircraft, i - 1, i, thick.elevation, thick.elevation)
   rows_fall(aircraft, j - 1, j, thin.elevation, thin.elevation)
   prove is_limit_between(rows[i - 1], rows[i], thick.temperature, thick.elevation, more)
@@ -23,8 +22,11 @@ pub proof fn thinner_air_lifts_no_more(aircraft: Aircraft, thick: Runway, thin: 
     rows_fall(aircraft, i, i, thick.elevation, thin.elevation)
   } else {
     rows_fall(aircraft, i, j - 1, thick.elevation, thin.elevation)
+
+    // The cooler reading is no less than the row after it, and the hotter no more than the one
+    // before.
     prove more >= row_allows(rows[i], thick.elevation)
-    prove less <= row_allows(rows[j - 1], thin.elevation)
+      and less <= row_allows(rows[j - 1], thin.elevation)
   }
 }
 
@@ -49,6 +51,4 @@ proof fn rows_fall(aircraft: Aircraft, cool: Int, hot: Int, low: Int, high: Int)
   claim row_allows(rows[hot], high) <= row_allows(rows[cool], low)
 
   prove keeps(aircraft.sheet, :runway_falls) and keeps(aircraft.sheet, :runway_in_order)
-  prove cool == hot or rows[cool].temperature < rows[hot].temperature
-  prove row_allows(rows[hot], high) <= row_allows(rows[cool], high)
 }
