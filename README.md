@@ -26,24 +26,43 @@ The route and the table are saved in the browser.
 - The wind is steady and along the route, so a headwind out is a tailwind back. A diversion is always flown into it.
 - The runway table goes by temperature and by elevation, up to 2,000 m. Runway length, wet runways, landing distance and balance are left out.
 - If a condition at either end is outside the table, neither direction gets an estimate. Nor does a table that contradicts itself, such as one in which a hotter runway lifts more.
-- Everything is entered in whole numbers. Fuel is rounded up, and what a runway allows is rounded down.
+- Everything is entered in whole numbers. Fuel is rounded up, so a part can be 1 kg over a sum that comes out even by hand, and what a runway allows is rounded down.
 
 ## The rules, and how they're checked
 
-These are proved, for every route and every table that the page accepts. The main claims are in site/src/promises.stet and site/src/study.stet.
+### Proved
 
-- **No plan is over a limit:** the takeoff weight, the weight that was read from the runway table, the landing weight, the zero-fuel weight or the tanks' capacity.
-- **Reserve fuel is never traded for payload.** Every plan has the fuel for all three reserves, worked out with its own payload on board, and more payload never means less of any of them. The times that the fuel is worked out for are never too short.
+These hold for every table and route that can be typed, of the two plans that the page is handed. The main claims are in site/src/promises.stet, readings.stet and study.stet.
+
+- **Each direction is the one that was typed.** It has the typed table and distance, the wind with its own sign, its own end's runway and the far end's diversion.
+- **No plan is over a limit:** the takeoff weight, what the runway allows, the landing weight, the zero-fuel weight or the tanks' capacity.
+- **Reserve fuel is never traded for payload.** Every plan has all three reserves, worked out with its own payload on board, and more payload never means less of any of them.
+- **A plan lands with its reserves, on any burn table.** Flown forward a kilogram at a time, it lands at the planned weight. If it's late and then diverts, the final reserve is still whole, and lasts for its time.
+- **The table is read as it's written.** The burn is on the straight line between its two rows, rounded up. What a runway allows is read by elevation and then by temperature, and is rounded down each time.
+- **The times are right,** rounded up to the second. The trip and the diversion each have the minutes for climb and landing.
 - **Passengers are whole people with their bags,** and fit the seats, as the cargo fits the hold.
 - **Nothing is left behind that could go.** One more passenger would break a limit even with no cargo, and so would one more kilogram of cargo, unless the seats or the hold are full. A flight is only refused if it can't fly empty.
-- **The limit that's named is one that binds.** Unless the aircraft is full, a plan names just the limits that the next kilogram would break, or the next passenger if the hold is full.
-- **There's an estimate exactly when** the table passes its checks, and every entry is a number in the range that the table covers. Otherwise there's at least one warning.
+- **The limit that's named is one that binds.** Unless the aircraft is full, a plan names just the limits that the next kilogram would break, or the next passenger if the hold is full. A refused flight names just those that it breaks when it's empty.
+- **There's an estimate exactly when** the table makes sense, and every entry is a whole number within the table's ends. Otherwise each fault in the table is listed, or if it has none, each wrong entry gets a warning, and no other does.
+- **Worse conditions never carry more:** a longer route or diversion, a stronger headwind, or a hotter or higher runway.
+- **The charts' loads are true plans.** Each point that's worked out for the diagram, each step of the costs and each temperature's bar is the fullest load for its conditions, which are inside the table.
+- **Working out the two plans always ends, and never panics.**
 
-The proofs are about calls that return, so they don't rule out a panic. These are only tested:
+### Where the proofs stop
 
-- Reading the runway and burn tables between their rows, finding the ranges that the table covers, reading typed numbers, and giving each direction its own wind, runway and diversion.
-- That counting fuel a kilogram at a time is good physics. Tests compare it with a continuous burn on generated tables, and with Breguet's range equation.
-- The diagram's lines, the what-if charts, and all that the page shows, saves and does. Page tests read the figures and lines back, and compare them with answers that were worked out apart from this code.
+- They count fuel in whole kilograms, each burned at the rate for its heaviest moment. "Could go" and "would break" go by that count. It asks for a few kilograms more than a continuous burn does, which can cost a seat that would only just fit.
+- Past its last row the burn table is taken to be level. No plan flies there, but a load that's too heavy to take off is judged that way against the other limits.
+- They start from the number that's read from each field. Of that reading, it's only proved that plain digits, with or without a minus, give their own number, up to a million.
+- They end before anything is drawn. For the charts' sums, they don't rule out a panic.
+
+### Only tested
+
+- That the count of kilograms matches a continuous burn. On generated burn tables with sharp bends it's never short, and leaves about 2 kg over at most, plus 1 kg for each hour. Tests also compare it with Breguet's range equation, and fly plans forward in steps of seconds.
+- Reading commas and spaces in a number, and refusing what isn't one.
+- Where the diagram's points are put, the lines between them and their colours, and the words of the advice and the warnings.
+- All that the page shows, edits and saves. Page tests read the figures back, and compare them with sums done by hand or with site/src/model.tests. That's a plain planner in floating point, which shares only its types and the Sarus's table with the real one.
+
+No rule is left to a check at run time.
 
 ## The code
 
@@ -53,7 +72,7 @@ It's all in site/src, with each file's tests and styles beside it.
 |-|-|
 | The aircraft | sheet (as typed), aircraft (once it's checked), curve |
 | One flight | flight, burn, endurance, fuel, limits, plan |
-| What's proved of it | promises, burn_laws, fuel_laws |
+| What's proved of it | promises, readings, and the files that end in _laws |
 | The route | airports, route, study, envelope, what_if |
 | The state | desk |
 | The views | app, and the files that it imports |

@@ -1,5 +1,5 @@
 // A slow, plain planner in floating point, from which the other tests take their answers. It burns
-// fuel continuously and rounds nothing. It shares only its types with the real planner, and has to
+// fuel continuously and rounds nothing. It shares no arithmetic with the real planner, and has to
 // stay that way, or one slip would change both.
 import ./curve { Point }
 import ./flight { Flight, Runway }
