@@ -1,0 +1,21 @@
+import test_tabs { open_tab }
+
+with test_tabs
+
+test "picking a destination by its first letters leaves the origin and the wind alone" {
+  tab = open_tab("/")
+  tab.type("Temperature at Delhi", "47")
+
+  // Delhi, which is the other end, is the first airport that begins with a D.
+  tab.press_in("To", "d")
+  tab.press("i")
+  expect (tab.value("From"), tab.value("To")) == ("delhi", "dibrugarh")
+  expect (tab.value("Temperature at Delhi"), tab.value("Wind on the way out")) == ("47", "-40")
+}
+
+test "the arrow keys go past the other end's airport" {
+  tab = open_tab("/")
+  tab.type("To", "Chennai")
+  tab.press_in("To", "down")
+  expect (tab.value("From"), tab.value("To")) == ("delhi", "dibrugarh")
+}
