@@ -84,6 +84,10 @@ pub proof fn a_written_number_reads_back(number: Int) {
 
 // Choosing the airport at the other end turns the route round, and keeps what was typed for each.
 pub fn Route.choose(edit self, end: End, airport: Airport) {
+  // The keys choose each airport that they pass, so no choice may touch the other end or the wind.
+  claim if end == :home { @away == old @away } else { @home == old @home }
+  claim @wind == old @wind
+
   if airport == @stop(end).airport { return }
   if airport == @stop(end.other()).airport { return @turn_round() }
 
