@@ -23,6 +23,8 @@ pub fn enter(field: Field, text: Str) { @saved_route.change(it => it.text(field)
 
 pub fn choose(end: End, airport: Airport) { @saved_route.change(it => it.choose(end, airport)) }
 
+pub fn turn_round() { @saved_route.change(it => it.turn_round()) }
+
 pub fn replace_route(next: Route) { @saved_route.set(next) }
 
 pub fn change_sheet(change: fn(edit Sheet)) {

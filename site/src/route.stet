@@ -82,19 +82,20 @@ pub proof fn a_written_number_reads_back(number: Int) {
   claim whole_number("{number}") == number
 }
 
-// Choosing the airport at the other end turns the route round, and keeps what was typed for each.
+// A new airport brings its own figures and distance. The one at the other end can't be chosen.
 pub fn Route.choose(edit self, end: End, airport: Airport) {
   // The keys choose each airport that they pass, so no choice may touch the other end or the wind.
   claim if end == :home { @away == old @away } else { @home == old @home }
   claim @wind == old @wind
+  claim @stop(end).airport == airport or @stop(end.other()).airport == airport
 
-  if airport == @stop(end).airport { return }
-  if airport == @stop(end.other()).airport { return @turn_round() }
+  if airport == @home.airport or airport == @away.airport { return }
 
   @stop(end) = Stop.usual(airport)
   @distance = "{airports.distance(@home.airport, @away.airport)}"
 }
 
+// Each airport keeps what was typed for it, and the wind keeps blowing the same way.
 pub fn Route.turn_round(edit self) {
   (@home, @away) = (@away, @home)
   if @number(:wind) is some(wind) and 0.checked_sub(wind) is some(opposite) { @wind = "{opposite}" }

@@ -3,6 +3,8 @@ section { display: grid; gap: 0.4rem; align-content: start; padding: 0.9rem 1rem
 section + section { border-top: 1px solid var(--border) }
 label { font-weight: 400 }
 
+.tools { display: flex; grid-column: 1 / -1; padding: 0.25rem 0.5rem; border-bottom: 1px solid var(--border) }
+
 .airport { display: flex; align-items: center; margin-bottom: 0.15rem }
 .airport span { flex: 0 0 2.6rem; font-size: 0.75rem; font-weight: 700; letter-spacing: 0.06em; text-transform: uppercase; color: var(--muted-foreground) }
 .airport select { flex: 1; min-width: 0; font-weight: 600 }

@@ -1,3 +1,4 @@
+import icons { Icon }
 import ./airports { Airport }
 import ./desk
 import ./examples { Examples }
@@ -8,6 +9,11 @@ import ./words
 
 pub view RouteForm() {
   <aside aria-label="Route">
+    <div class="tools">
+      <button class="ghost small" on.click={desk.turn_round()}>
+        <Icon name={icons.arrow_up_down}/>"Turn round"
+      </button>
+    </div>
     <StopFields end={:home} label="From"/>
     <StopFields end={:away} label="To"/>
     <section>
@@ -31,7 +37,8 @@ view StopFields(end: End, label: Str) {
         on.change={desk.choose(end, value)}
       >
         for airport in Airport.all {
-          <option value={airport.name}>{airport.city}</option>
+          is_taken = airport == desk.route.stop(end.other()).airport
+          <option value={airport.name} disabled={is_taken}>{airport.city}</option>
         }
       </select>
     </label>

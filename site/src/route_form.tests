@@ -1,4 +1,5 @@
-import test_tabs { open_tab }
+import test_tabs { css, open_tab }
+import ./reading { seats }
 
 with test_tabs
 
@@ -18,4 +19,12 @@ test "the arrow keys go past the other end's airport" {
   tab.type("To", "Chennai")
   tab.press_in("To", "down")
   expect (tab.value("From"), tab.value("To")) == ("delhi", "dibrugarh")
+}
+
+test "turning the route round swaps the two directions' answers" {
+  tab = open_tab("/")
+  tab.click("Turn round")
+  expect tab.texts(css(".leg h2")) == ["TRV → DEL", "DEL → TRV"]
+  expect seats(tab) == ["180 of 180 seats", "155 of 180 seats"]
+  expect tab.value("Wind on the way out") == "40"
 }
