@@ -128,3 +128,32 @@ test "Undo can't erase what another tab has changed" {
   expect first.texts(css("[data-figure=seats], [data-figure=bags]")) == ["150", "25"]
   expect first.is_disabled("Undo") and not second.is_disabled("Undo")
 }
+
+test "a cell that's left open doesn't bring a removed row back over the next one" {
+  tab = open_editor()
+  edit_cell(tab, ".runway b", "69,500", "69000.5")
+  tab.click("Remove the 40 °C row")
+  if tab.is_visible(css(".grids input")) {
+    tab.type(css(".grids input"), "69000")
+    tab.press("enter")
+  }
+
+  expect tab.texts(css(".runway tbody tr"))[3..]
+    == ["35 72,000 66,600 60,700", "45 66,800 61,600 56,000", "50 63,800 58,800 53,500"]
+}
+
+test "finishing a cell doesn't erase what another tab has done to its row" {
+  (first, second) = (open_editor(), open_editor())
+  first.double_click(css(".runway b", text: "66,800"))
+  first.type(css(".grids input"), "66000")
+  edit_cell(second, ".runway b", "61,600", "61000")
+  first.press("enter")
+  expect second.texts(css(".runway tbody tr"))[5].ends_with(" 61,000 56,000")
+}
+
+test "a tab that was asleep doesn't erase what was saved meanwhile" {
+  tab = open_editor()
+  tab.store(:local, "aircraft", json.encode(Sheet { ..sarus, bags: 25 }), is_heard: false)
+  edit_cell(tab, "[data-figure=seats]", "180", "150")
+  expect tab.texts(css("[data-figure=seats], [data-figure=bags]")) == ["150", "25"]
+}
