@@ -27,18 +27,24 @@ pub fn turn_round() { @saved_route.change(it => it.turn_round()) }
 
 pub fn replace_route(next: Route) { @saved_route.set(next) }
 
+// A tab that was asleep may not have heard what another has saved, so each change starts from this.
+fn newest_sheet() -> Sheet {
+  @saved_sheet.read_again()
+  @sheet
+}
+
 pub fn change_sheet(change: fn(edit Sheet)) {
-  var changed = copy @sheet
+  var changed = newest_sheet()
   @history.change(edit changed, change)
   @saved_sheet.set(changed)
 }
 
 pub fn undo_change() {
-  var earlier = copy @sheet
+  var earlier = newest_sheet()
   if @history.undo(edit earlier) { @saved_sheet.set(earlier) }
 }
 
 pub fn redo_change() {
-  var later = copy @sheet
+  var later = newest_sheet()
   if @history.redo(edit later) { @saved_sheet.set(later) }
 }

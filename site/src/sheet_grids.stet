@@ -3,9 +3,12 @@ import fields
 import icons { Icon }
 import extra/data_table { Column }
 import extra/data_table/grid
+import widgets/toasts
 import ./aircraft { is_in_range }
+import ./curve { Point }
 import ./desk
-import ./sheet_lines { burn_lines, figure_lines, runway_lines }
+import ./sheet { RunwayRow }
+import ./sheet_lines { BurnLine, RunwayLine, burn_lines, figure_lines, runway_lines }
 
 fn numbers(field: Str, label: Str, width: data_table.Width? = none) -> Column {
   data_table.column(field, label, sortable: false, width: width, numeric: true)
@@ -14,6 +17,26 @@ fn numbers(field: Str, label: Str, width: data_table.Width? = none) -> Column {
 // A phone has no double click and no keys to type over a cell with, so there one tap is enough.
 fn edit_if_tapped<T: fields.Fields + Owned + Copy>(cursor: grid.cursor<T>, event: PointerEvent) {
   if event.touch and cursor.editing is none { _ = cursor.begin() }
+}
+
+// A line only knows its row by position, and the rows may have changed since it was drawn or its
+// cell was opened. So these go ahead only if every line that was seen is still the table's.
+fn change_runway(seen: [RunwayLine], change: fn(edit List<RunwayRow>)) {
+  desk.change_sheet(it => {
+    is_current = seen.all(line => it.runway.get(line.position) == line.row())
+    if is_current { change(edit it.runway) } else { warn_of_stale_row() }
+  })
+}
+
+fn change_burn(seen: [BurnLine], change: fn(edit List<Point>)) {
+  desk.change_sheet(it => {
+    is_current = seen.all(line => it.burn.get(line.position) == line.row())
+    if is_current { change(edit it.burn) } else { warn_of_stale_row() }
+  })
+}
+
+fn warn_of_stale_row() {
+  toasts.show("That row has changed meanwhile, so it was left alone. Try again.", kind: :warning)
 }
 
 pub view FiguresGrid() {
@@ -61,9 +84,13 @@ pub view RunwayGrid() {
   ]
   live lines = runway_lines(desk.sheet.runway)
   live table = data_table.table(@lines, line => "{line.position}", @columns, is_paged: false)
-  live cursor = grid.cursor(@table, can_edit: (_, _) => true, on.edit: desk.change_sheet(it => {
-    for change in value { it.runway[change.after.position] = change.after.row() }
-  }))
+  live cursor = grid.cursor(
+    @table,
+    can_edit: (_, _) => true,
+    on.edit: change_runway(value.map(change => change.before), rows => {
+      for change in value { rows[change.after.position] = change.after.row() }
+    }),
+  )
 
   <grid.Grid
     table={@table}
@@ -79,8 +106,8 @@ pub view RunwayGrid() {
     <RowButtons
       name="{line.temperature} °C"
       rows={@lines.size}
-      on.duplicate={desk.change_sheet(it => it.runway.insert(line.position, line.row()))}
-      on.remove={desk.change_sheet(it => _ = it.runway.remove(line.position))}
+      on.duplicate={change_runway([line], rows => rows.insert(line.position, line.row()))}
+      on.remove={change_runway([line], rows => _ = rows.remove(line.position))}
     />
   }
 }
@@ -89,9 +116,13 @@ pub view BurnGrid() {
   live columns = [numbers("weight", "Weight, kg"), numbers("burn", "Burn, kg an hour")]
   live lines = burn_lines(desk.sheet.burn)
   live table = data_table.table(@lines, line => "{line.position}", @columns, is_paged: false)
-  live cursor = grid.cursor(@table, can_edit: (_, _) => true, on.edit: desk.change_sheet(it => {
-    for change in value { it.burn[change.after.position] = change.after.row() }
-  }))
+  live cursor = grid.cursor(
+    @table,
+    can_edit: (_, _) => true,
+    on.edit: change_burn(value.map(change => change.before), rows => {
+      for change in value { rows[change.after.position] = change.after.row() }
+    }),
+  )
 
   <grid.Grid
     table={@table}
@@ -107,8 +138,8 @@ pub view BurnGrid() {
     <RowButtons
       name="{line.weight} kg"
       rows={@lines.size}
-      on.duplicate={desk.change_sheet(it => it.burn.insert(line.position, line.row()))}
-      on.remove={desk.change_sheet(it => _ = it.burn.remove(line.position))}
+      on.duplicate={change_burn([line], rows => rows.insert(line.position, line.row()))}
+      on.remove={change_burn([line], rows => _ = rows.remove(line.position))}
     />
   }
 }

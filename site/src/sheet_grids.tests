@@ -83,6 +83,8 @@ test "a change goes to the row that she saw, or else she's told and nothing chan
 
   is_in_place = meanwhile == :other_rows_edited
   expect saved(tab) == if is_in_place { as_she_meant(act, theirs) } else { theirs }
+
+  // If her row is seen to go, its open cell goes with it, and there's nothing to refuse.
   if not is_heard or meanwhile != :her_row_gone {
     expect tab.has_text(css("body"), "That row has changed") == not is_in_place
   }
