@@ -9,6 +9,16 @@ fn corners(stretches: [Stretch]) -> List<(Limit?, Int, Int)> {
   )
 }
 
+// The payload that someone would read off the diagram.
+fn drawn_at(stretches: [Stretch], distance: Int) -> Int {
+  line = stretches.flat_map(stretch => stretch.readings)
+  after = line.find_where(it => it.distance >= distance) else panic("the line ends too soon")
+  if line[after].distance == distance { return line[after].payload }
+  (left, right) = (line[after - 1], line[after])
+  fall = (left.payload - right.payload) * (distance - left.distance)
+  left.payload - fall / (right.distance - left.distance)
+}
+
 // At a flat 2,400 kg/h, a trip of t hours loads 2,520 t + 2,400 kg, and 200 more to taxi. The
 // 11,000 kg between the zero-fuel and takeoff limits runs out at 3.413 hours, and the tanks at
 // 4.921.
@@ -45,4 +55,17 @@ test "the line stops at the edge of the table" {
 
 test "an aircraft that can't fly at all has no line" {
   expect trace(sarus_with(it => it.tanks = 100), ideal) == []
+}
+
+// Where the burn is level, more payload takes next to no more fuel, so the tanks' line is a cliff.
+test "the line doesn't cut across a cliff, and promise seats that aren't there" {
+  rows = [(40_000, 1850), (45_000, 2400), (60_000, 2400), (70_000, 2760), (80_000, 3180)]
+  aircraft = sarus_with(it => {
+    it.tanks = 12_000
+    it.burn = rows.map(((x, y)) => Point { x, y })
+  })
+
+  flight = Flight { ..hot_delhi, distance: 2864, runway: none }
+  :flies(made) = plan(aircraft, flight) else panic("it can't fly")
+  expect (drawn_at(trace(aircraft, flight), 2864) - made.payload).abs() <= 200
 }
