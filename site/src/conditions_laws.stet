@@ -3,8 +3,10 @@
 import ./aircraft { Aircraft }
 import ./flight { Flight, covers }
 import ./fuel { times }
-import ./fuel_laws { time_never_saves_fuel }
-import ./promises { can_fly }
+import ./fuel_laws { lighter_fits_too, time_never_saves_fuel }
+import ./limits { allowed_weights }
+import ./plan { Load }
+import ./promises { can_fly, is_best }
 import ./runway_laws { thinner_air_lifts_no_more }
 
 // A stronger tailwind isn't always easier, since the diversion is flown into it.
@@ -51,6 +53,28 @@ pub proof fn a_harder_flight_carries_no_more(
   if easy.runway is some(thick) and hard.runway is some(thin) {
     thinner_air_lifts_no_more(aircraft, thick, thin)
   }
+}
+
+// So its fullest load weighs no more, though that's in whole passengers.
+pub proof fn a_harder_flight_is_no_fuller(
+  aircraft: Aircraft,
+  easy: Flight,
+  hard: Flight,
+  more: Load,
+  less: Load,
+) {
+  require is_no_easier(hard, easy)
+    and is_best(more, aircraft, easy)
+    and is_best(less, aircraft, hard)
+
+  spec one = aircraft.sheet.person + aircraft.sheet.bags
+  spec lighter = less.passengers * one + less.cargo
+  claim lighter <= more.passengers * one + more.cargo
+
+  a_harder_flight_carries_no_more(aircraft, easy, hard, lighter)
+  (flown, allowed) = (times(aircraft, easy), allowed_weights(aircraft, easy))
+  lighter_fits_too(aircraft, flown, allowed, (more.passengers + 1) * one, lighter)
+  lighter_fits_too(aircraft, flown, allowed, more.passengers * one + more.cargo + 1, lighter)
 }
 
 spec data Cruise { km: Int, speed: Int, seconds: Int }

@@ -2,8 +2,8 @@
 import ./aircraft { Aircraft }
 import ./flight { Flight, covers, span_of }
 import ./limits { Limit }
-import ./plan { plan }
-import ./promises { is_best_payload }
+import ./plan { most_payload, plan }
+import ./promises { can_fly, is_best_payload }
 
 const samples = 40
 
@@ -17,6 +17,29 @@ spec fn is_true(reading: Reading, aircraft: Aircraft, flight: Flight) -> Bool {
   is_best_payload(reading.payload, aircraft, Flight { ..flight, distance: reading.distance })
 }
 
+// Between two true readings, the truth and a straight line both stay between their payloads, since
+// a longer flight never carries more. So such a line is never out by more than 1% of a full load.
+spec fn cuts_no_corner(line: [Reading], aircraft: Aircraft) -> Bool {
+  every i in 1..line.size {
+    (near, far) = (line[i - 1], line[i])
+    near.distance + 1 == far.distance
+      or (near.distance < far.distance
+        and (near.payload - far.payload) * 100 <= most_payload(aircraft))
+  }
+}
+
+// The line runs from the shortest route to the last kilometre that can be flown.
+spec fn has_every_distance(line: [Reading], aircraft: Aircraft, flight: Flight) -> Bool {
+  shortest = aircraft.sheet.shortest_route
+  beyond = if line.is_empty() { shortest } else { line[line.size - 1].distance + 1 }
+  (line.is_empty() or line[0].distance == shortest) and not reaches(aircraft, flight, beyond)
+}
+
+spec fn reaches(aircraft: Aircraft, flight: Flight, distance: Int) -> Bool {
+  covers(aircraft, Flight { ..flight, distance })
+    and can_fly(aircraft, Flight { ..flight, distance }, 0)
+}
+
 // The most payload at each distance that the table covers, for as far as the aircraft can fly. The
 // flight's own distance plays no part.
 pub fn trace(aircraft: Aircraft, flight: Flight) -> List<Stretch> {
@@ -25,6 +48,9 @@ pub fn trace(aircraft: Aircraft, flight: Flight) -> List<Stretch> {
       reading.limit == stretch.limit and is_true(reading, aircraft, flight)
     }
   }
+
+  claim cuts_no_corner(result.flat_map(stretch => stretch.readings), aircraft)
+  claim has_every_distance(result.flat_map(stretch => stretch.readings), aircraft, flight)
 
   var stretches = List<Stretch>()
   for reading in readings(aircraft, flight) {
@@ -42,6 +68,7 @@ pub fn trace(aircraft: Aircraft, flight: Flight) -> List<Stretch> {
 fn readings(aircraft: Aircraft, flight: Flight) -> List<Reading> {
   claim every reading in result { is_true(reading, aircraft, flight) }
   claim every i in 1..result.size { result[i - 1].distance < result[i].distance }
+  claim cuts_no_corner(result, aircraft) and has_every_distance(result, aircraft, flight)
 
   span = span_of(aircraft, :distance)
   var last = read_at(aircraft, flight, span.low) else return []
