@@ -46,6 +46,7 @@ These hold for every table and route that can be typed, of the two plans that th
 - **There's an estimate exactly when** the table makes sense, and every entry is a whole number within the table's ends. Otherwise each fault in the table is listed, or if it has none, each wrong entry gets a warning, and no other does.
 - **Worse conditions never carry more:** a longer route or diversion, a stronger headwind, or a hotter or higher runway.
 - **The charts' loads are true plans.** Each point that's worked out for the diagram, each step of the costs and each temperature's bar is the fullest load for its conditions, which are inside the table.
+- **The diagram's line is never out by more than 1% of a full load,** and runs from the shortest route to the last kilometre that can be flown.
 - **Working out the two plans always ends, and never panics.**
 
 ### Where the proofs stop
@@ -59,7 +60,7 @@ These hold for every table and route that can be typed, of the two plans that th
 
 - That the count of kilograms matches a continuous burn. On generated burn tables with sharp bends it's never short, and leaves about 2 kg over at most, plus 1 kg for each hour. Tests also compare it with Breguet's range equation, and fly plans forward in steps of seconds.
 - Reading commas and spaces in a number, and refusing what isn't one.
-- Where the diagram's points are put, the lines between them and their colours, and the words of the advice and the warnings.
+- Which limit each stretch of the diagram is named for, and the words of the advice and the warnings.
 - All that the page shows, edits and saves. Page tests read the figures back, and compare them with sums done by hand or with site/src/model.tests. That's a plain planner in floating point, which shares only its types and the Sarus's table with the real one.
 
 No rule is left to a check at run time.

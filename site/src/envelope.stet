@@ -5,8 +5,6 @@ import ./limits { Limit }
 import ./plan { most_payload, plan }
 import ./promises { can_fly, is_best_payload }
 
-const samples = 40
-
 // `limit` is none where the cabin and the hold are full.
 pub data Reading { distance: Int, payload: Int, limit: Limit? }
 
@@ -53,7 +51,10 @@ pub fn trace(aircraft: Aircraft, flight: Flight) -> List<Stretch> {
   claim has_every_distance(result.flat_map(stretch => stretch.readings), aircraft, flight)
 
   var stretches = List<Stretch>()
-  for reading in readings(aircraft, flight) {
+  line = readings(aircraft, flight)
+  for at, reading in line {
+    invariant stretches.flat_map(stretch => stretch.readings) == line[..at]
+
     if stretches.last() is some(last) and last.limit == reading.limit {
       stretches[stretches.size - 1].readings.push(reading)
     } else {
@@ -64,44 +65,36 @@ pub fn trace(aircraft: Aircraft, flight: Flight) -> List<Stretch> {
   stretches
 }
 
-// Evenly spaced readings, and one on each side of every corner, so that no corner is cut.
+// Strides along the table's distances. It takes shorter steps where the payload falls fast, and
+// finds each change of limit, and the end of the line, to the kilometre.
 fn readings(aircraft: Aircraft, flight: Flight) -> List<Reading> {
   claim every reading in result { is_true(reading, aircraft, flight) }
   claim every i in 1..result.size { result[i - 1].distance < result[i].distance }
   claim cuts_no_corner(result, aircraft) and has_every_distance(result, aircraft, flight)
 
-  span = span_of(aircraft, :distance)
+  (span, largest_fall) = (span_of(aircraft, :distance), most_payload(aircraft) / 100)
   var last = read_at(aircraft, flight, span.low) else return []
   var found: List<Reading> = [last]
-  step = max((span.high - span.low) / samples, 1)
+  var stride = span.high - span.low
   while last.distance < span.high {
-    next = farthest_alike(aircraft, flight, last, min(last.distance + step, span.high))
-    last = if next.distance > last.distance {
-      next
-    } else {
-      read_at(aircraft, flight, last.distance + 1) else break
-    }
+    invariant stride >= 1 or last.distance == span.high
+    invariant found.size > 0 and found[0].distance == span.low and found[found.size - 1] == last
+    invariant cuts_no_corner(found, aircraft)
 
-    found.push(last)
+    if read_at(aircraft, flight, last.distance + stride) is some(next)
+        and (stride == 1
+          or (next.limit == last.limit and last.payload - next.payload <= largest_fall)) {
+      if (last.payload - next.payload) * 2 <= largest_fall { stride *= 2 }
+      found.push(next)
+      last = next
+    } else if stride > 1 {
+      stride /= 2
+    } else {
+      break
+    }
   }
 
   found
-}
-
-// The reading at `goal`, or else the last one before it that has the same limit as `from`.
-fn farthest_alike(aircraft: Aircraft, flight: Flight, from: Reading, goal: Int) -> Reading {
-  var alike = from, differs_at = goal + 1, trial = goal
-  while trial > alike.distance {
-    if read_at(aircraft, flight, trial) is some(reading) and reading.limit == from.limit {
-      alike = reading
-    } else {
-      differs_at = trial
-    }
-
-    trial = (alike.distance + differs_at) / 2
-  }
-
-  alike
 }
 
 fn read_at(aircraft: Aircraft, flight: Flight, distance: Int) -> Reading? {
