@@ -1,4 +1,4 @@
-import test_tabs { open_tab }
+import test_tabs { open_tab, wait }
 import ./reading { seats, verdicts, warnings }
 
 with test_tabs
@@ -22,5 +22,14 @@ test "a typed route can be brought back, even after two examples" {
   tab.click("Full tanks")
   tab.click("Off the table")
   tab.click("Bring it back")
+  expect (tab.value("Distance"), tab.value("To")) == ("1234", "trivandrum")
+}
+
+test "a typed route can still be brought back once the notice has gone" {
+  tab = open_tab("/")
+  tab.type("Distance", "1234")
+  tab.click("Full tanks")
+  wait(1m)
+  tab.click("Undo on the route")
   expect (tab.value("Distance"), tab.value("To")) == ("1234", "trivandrum")
 }

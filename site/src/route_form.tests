@@ -28,3 +28,12 @@ test "turning the route round swaps the two directions' answers" {
   expect seats(tab) == ["180 of 180 seats", "155 of 180 seats"]
   expect tab.value("Wind on the way out") == "40"
 }
+
+test "typed figures can be brought back after a slip of the airport" {
+  tab = open_tab("/")
+  tab.type("Distance", "2410")
+  tab.type("Diversion from Thiruvananthapuram", "520")
+  tab.type("To", "Srinagar")
+  tab.click("Undo on the route")
+  expect (tab.value("Distance"), tab.value("Diversion from Thiruvananthapuram")) == ("2410", "520")
+}
