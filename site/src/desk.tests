@@ -1,0 +1,72 @@
+// Nothing that's typed into the route may be lost to another control.
+import json
+import test_tabs { BrowserTab, css, open_tab }
+import ./route { Route }
+
+with test_tabs
+
+const undo_button = "Undo on the route"
+const redo_button = "Redo on the route"
+
+// Every control that writes to the route, apart from the fields themselves.
+type Control = from | to | turn_round | example | bring_it_back | slider | diagram | heat_bar
+
+fn use_control(tab: BrowserTab, control: Control) {
+  match control {
+    :from => tab.type("From", "Jaipur")
+    :to => tab.type("To", "Kochi")
+    :turn_round => tab.click("Turn round")
+    :example => tab.click("Full tanks")
+    :bring_it_back => tab.click("Bring it back")
+    :slider => tab.type("Distance, slider", "900")
+    :diagram => tab.click(css(".plot"))
+    :heat_bar => tab.click(css("[data-leg=home] .bar[data-tip^='20 °C']"))
+  }
+}
+
+fn saved(tab: BrowserTab) -> Route { json.decode<Route>(tab.stored(:local, "route") else "") }
+
+test "whatever replaces a typed figure can be undone, and redone" {
+  (tab, control) = (open_tab("/"), Control.all[each(0..Control.all.size)])
+  if control == :bring_it_back {
+    tab.type("Distance", "1234")
+    tab.click("Delhi heat")
+  }
+
+  // The field that was typed last is the one that could be taken for part of the same step.
+  var entries = [("Temperature at Delhi", "47"), ("Distance", "2410")]
+  if control == :heat_bar { entries.reverse() }
+  for (label, text) in entries { tab.type(label, text) }
+
+  typed = saved(tab)
+  use_control(tab, control)
+  replaced = saved(tab)
+  expect replaced != typed
+  tab.click(undo_button)
+  expect saved(tab) == typed and tab.value("Distance") == "2410"
+  tab.click(redo_button)
+  expect saved(tab) == replaced
+}
+
+test "a whole number is one step, and typing after an undo leaves nothing to redo" {
+  tab = open_tab("/")
+  expect tab.is_disabled(undo_button) and tab.is_disabled(redo_button)
+  tab.type("Distance", "2410")
+  tab.type("Wind on the way out", "-65")
+  tab.click(undo_button)
+  expect (tab.value("Distance"), tab.value("Wind on the way out")) == ("2410", "-40")
+  tab.click(undo_button)
+  expect tab.value("Distance") == "2230" and tab.is_disabled(undo_button)
+  expect tab.is_enabled(redo_button)
+  tab.type("Distance", "900")
+  expect tab.is_disabled(redo_button)
+}
+
+test "undoing never erases what another tab has typed" {
+  (tab, theirs) = (open_tab("/"), Route.between(:delhi, :mumbai, 15))
+  tab.type("To", "Kochi")
+  tab.type("Distance", "2410")
+  tab.store(:local, "route", json.encode(theirs), is_heard: each(true, false))
+  if tab.is_enabled(undo_button) { tab.click(undo_button) }
+  expect saved(tab) == theirs and tab.is_disabled(undo_button)
+}
