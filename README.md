@@ -11,12 +11,12 @@ It's written in Stet, whose pages are experimental, and it has only been tried i
 
 ## Using it
 
-Pick two airports, or one of the examples. That fills in rough figures for the distance, the summer temperatures, the elevations and the diversions. Type over any of them, and set the wind. Turn round swaps the two ends.
+Pick two airports, or one of the examples. That fills in rough figures for the distance, the summer temperatures, the elevations and the diversions. Type over any of them, and set the wind. Turn round swaps the two ends, and Undo takes back any change to the route.
 
 - **Route study** has the seats and cargo each way, and a payload and range diagram that you can drag across. Below those are what each condition costs, the load at every temperature, the fuel part by part, and how close each limit is.
 - **Aircraft table** has the weights, the runway table and the burn table. Change a cell, or paste from a spreadsheet. Each change can be undone. If a row changes while you're typing in it, as it can from another tab, you're told, and the row is left alone.
 
-The route and the table are saved in the browser.
+The route and the table are saved in the browser. Each has its own Undo, which lasts until the page is reloaded or another tab changes it.
 
 ## Where the brief was silent
 

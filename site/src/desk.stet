@@ -2,49 +2,100 @@
 import storage
 import extra/undo
 import ./aircraft { Aircraft }
-import ./airports { Airport }
-import ./route { End, Field, Route }
+import ./route { Field, Route }
 import ./sheet { Sheet, sarus }
 import ./study { study }
 
-live saved_route = storage.slot("route", Route.between(:delhi, :trivandrum, -40))
+// Undo mustn't erase what another tab has done, so that ends the history.
+live saved_route =
+  storage.slot("route", Route.between(:delhi, :trivandrum, -40), on.outside_change: forget_routes())
 
-// Undo mustn't erase what another tab has done to the sheet.
-live saved_sheet = storage.slot("aircraft", sarus, on.outside_change: @history.clear())
+live saved_sheet = storage.slot("aircraft", sarus, on.outside_change: @sheet_history.clear())
 
-pub var history = undo.History<Sheet>.new()
+// A run of keys in one field, or of moves of its slider or chart, is undone as one step. It only
+// joins the history when it's over, so one that's put back as it was leaves no step.
+data Stroke { field: Field, is_typed: Bool, before: Route }
+
+var stroke: Stroke? = none
+var route_history = undo.History<Route>.new()
+pub var sheet_history = undo.History<Sheet>.new()
 
 pub live route = @saved_route.value
 pub live sheet = @saved_sheet.value
 pub live aircraft = Aircraft.of(@sheet)
 pub live findings = study(@sheet, @route)
 
-pub fn enter(field: Field, text: Str) { @saved_route.change(it => it.text(field) = text) }
+live is_mid_stroke = @stroke is some(latest) and latest.before != @route
+pub live can_undo_route = @is_mid_stroke or @route_history.can_undo()
+pub live can_redo_route = not @is_mid_stroke and @route_history.can_redo()
 
-pub fn choose(end: End, airport: Airport) { @saved_route.change(it => it.choose(end, airport)) }
+pub fn enter(field: Field, text: Str) { write(field, text, true) }
 
-pub fn turn_round() { @saved_route.change(it => it.turn_round()) }
+// Fills in a field from a slider or a chart.
+pub fn pick(field: Field, text: Str) { write(field, text, false) }
 
-pub fn replace_route(next: Route) { @saved_route.set(next) }
+fn write(field: Field, text: Str, is_typed: Bool) {
+  @saved_route.read_again()
+  goes_on = @stroke is some(latest) and latest.field == field and latest.is_typed == is_typed
+  if not goes_on {
+    end_stroke()
+    @stroke = Stroke { field, is_typed, before: @route }
+  }
 
-// A tab that was asleep may not have heard what another has saved, so each change starts from this.
-fn newest_sheet() -> Sheet {
-  @saved_sheet.read_again()
-  @sheet
+  @saved_route.change(it => it.text(field) = text)
+}
+
+fn end_stroke() {
+  if @stroke.take() is some(ended) and ended.before != @route {
+    @route_history.record(ended.before)
+  }
+}
+
+fn forget_routes() {
+  @stroke = none
+  @route_history.clear()
+}
+
+pub fn change_route(change: fn(edit Route)) {
+  var changed = newest_route()
+  @route_history.change(edit changed, change)
+  @saved_route.set(changed)
+}
+
+pub fn undo_route() {
+  var earlier = newest_route()
+  if @route_history.undo(edit earlier) { @saved_route.set(earlier) }
+}
+
+pub fn redo_route() {
+  var later = newest_route()
+  if @route_history.redo(edit later) { @saved_route.set(later) }
 }
 
 pub fn change_sheet(change: fn(edit Sheet)) {
   var changed = newest_sheet()
-  @history.change(edit changed, change)
+  @sheet_history.change(edit changed, change)
   @saved_sheet.set(changed)
 }
 
-pub fn undo_change() {
+pub fn undo_sheet() {
   var earlier = newest_sheet()
-  if @history.undo(edit earlier) { @saved_sheet.set(earlier) }
+  if @sheet_history.undo(edit earlier) { @saved_sheet.set(earlier) }
 }
 
-pub fn redo_change() {
+pub fn redo_sheet() {
   var later = newest_sheet()
-  if @history.redo(edit later) { @saved_sheet.set(later) }
+  if @sheet_history.redo(edit later) { @saved_sheet.set(later) }
+}
+
+// A tab that was asleep may not have heard what another has saved, so each step starts from these.
+fn newest_route() -> Route {
+  @saved_route.read_again()
+  end_stroke()
+  @route
+}
+
+fn newest_sheet() -> Sheet {
+  @saved_sheet.read_again()
+  @sheet
 }

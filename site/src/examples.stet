@@ -16,10 +16,10 @@ action open(example: Example) {
 
   (typed, opened) = (copy desk.route, Route.between(example.home, example.away, example.wind))
   if typed == opened { return }
-  desk.replace_route(opened)
+  desk.change_route(it => it = opened)
   if Example.all.any(it => Route.between(it.home, it.away, it.wind) == typed) { return }
   if await toasts.show_with_button("The example replaced your route.", "Bring it back") {
-    desk.replace_route(typed)
+    desk.change_route(it => it = typed)
   }
 }
 

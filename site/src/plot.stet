@@ -26,7 +26,7 @@ pub view Plot(leg: Leg, scale: Scale, children: view()) {
   fn move_to(event: PointerEvent) {
     span = span_of(leg.aircraft, :distance)
     tens = (event.x / event.width * F64(scale.across.most) / 10.0).round().to_int() else return
-    desk.enter(:distance, "{(tens * 10).clamp(span.low, span.high)}")
+    desk.pick(:distance, "{(tens * 10).clamp(span.low, span.high)}")
   }
 
   <div class="frame">
@@ -41,9 +41,7 @@ pub view Plot(leg: Leg, scale: Scale, children: view()) {
       on.pointermove={if @before_drag is not none { move_to(event) }}
       on.pointerup={@before_drag = none}
       // A finger that turns out to be scrolling the page didn't mean to change anything.
-      on.pointercancel={
-        if @before_drag.take() is some(distance) { desk.enter(:distance, distance) }
-      }
+      on.pointercancel={if @before_drag.take() is some(distance) { desk.pick(:distance, distance) }}
     >
       for tick in scale.up.ticks() {
         <div class="level" style.top="{scale.y(tick)}%"><span>{number(tick)}</span></div>

@@ -9,11 +9,7 @@ import ./words
 
 pub view RouteForm() {
   <aside aria-label="Route">
-    <div class="tools">
-      <button class="ghost small" on.click={desk.turn_round()}>
-        <Icon name={icons.arrow_up_down}/>"Turn round"
-      </button>
-    </div>
+    <Tools/>
     <StopFields end={:home} label="From"/>
     <StopFields end={:away} label="To"/>
     <section>
@@ -27,6 +23,30 @@ pub view RouteForm() {
   </aside>
 }
 
+view Tools() {
+  <div class="tools">
+    <button class="ghost small" on.click={desk.change_route(it => it.turn_round())}>
+      <Icon name={icons.arrow_up_down}/>"Turn round"
+    </button>
+    <button
+      class="ghost small"
+      aria-label="Undo on the route"
+      disabled={not desk.can_undo_route}
+      on.click={desk.undo_route()}
+    >
+      <Icon name={icons.undo_2}/>"Undo"
+    </button>
+    <button
+      class="ghost small"
+      aria-label="Redo on the route"
+      disabled={not desk.can_redo_route}
+      on.click={desk.redo_route()}
+    >
+      <Icon name={icons.redo_2}/>"Redo"
+    </button>
+  </div>
+}
+
 view StopFields(end: End, label: Str) {
   <section>
     <label class="airport">
@@ -34,7 +54,7 @@ view StopFields(end: End, label: Str) {
       <select
         aria-label={label}
         value={desk.route.stop(end).airport}
-        on.change={desk.choose(end, value)}
+        on.change={desk.change_route(it => it.choose(end, value))}
       >
         for airport in Airport.all {
           is_taken = airport == desk.route.stop(end.other()).airport
@@ -86,6 +106,6 @@ view Slider(field: Field, step: Int) {
     max={span.high}
     step={if span.low % step == 0 { step } else { 1 }}
     value={position}
-    on.input={desk.enter(field, "{value}")}
+    on.input={desk.pick(field, "{value}")}
   />
 }

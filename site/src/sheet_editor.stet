@@ -16,10 +16,18 @@ pub view SheetEditor() {
         <p>"Double-click or tap a number to change it. You can paste from a spreadsheet too."</p>
       </hgroup>
       <div class="row">
-        <button class="ghost" disabled={not desk.history.can_undo()} on.click={desk.undo_change()}>
+        <button
+          class="ghost"
+          disabled={not desk.sheet_history.can_undo()}
+          on.click={desk.undo_sheet()}
+        >
           <Icon name={icons.undo_2}/>"Undo"
         </button>
-        <button class="ghost" disabled={not desk.history.can_redo()} on.click={desk.redo_change()}>
+        <button
+          class="ghost"
+          disabled={not desk.sheet_history.can_redo()}
+          on.click={desk.redo_sheet()}
+        >
           <Icon name={icons.redo_2}/>"Redo"
         </button>
         <button disabled={desk.sheet == sarus} on.click={desk.change_sheet(it => it = sarus)}>

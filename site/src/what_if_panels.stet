@@ -96,7 +96,7 @@ view HeatBar(leg: Leg, degree: Degree) {
     role="presentation"
     class.current={degree.temperature == leg.runway.temperature}
     data-tip="{temperature}: {carried}"
-    on.click={desk.enter(:temperature(leg.start), "{degree.temperature}")}
+    on.click={desk.pick(:temperature(leg.start), "{degree.temperature}")}
   >
     if degree.load is some(load) {
       <i class="freight" style.height="{axis.percent(load.cargo)}%"></i>
