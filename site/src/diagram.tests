@@ -78,13 +78,29 @@ test "dragging sets the distance, stays inside the table, and stops when it's le
   expect tab.value("Distance") == "200"
 }
 
-test "scrolling past the diagram with a finger leaves the distance alone" {
+fn open_phone() -> BrowserTab {
   tab = open_blank_tab()
   tab.add_touch_screen()
   tab.resize(390, 800)
   tab.visit("/")
+  tab
+}
+
+test "scrolling past the diagram with a finger leaves the distance alone" {
+  tab = open_phone()
   tab.finger_down(css(".plot"), 200.0, 200.0)
   tab.finger_move(css(".plot"), 200.0, 100.0)
   tab.finger_up()
+  expect tab.value("Distance") == "2230"
+}
+
+test "so does scrolling past it with two fingers" {
+  tab = open_phone()
+  tab.finger_down(css(".plot"), 50.0, 200.0)
+  tab.finger_down(css(".plot"), 150.0, 200.0, finger: 2)
+  tab.finger_move(css(".plot"), 50.0, 100.0)
+  tab.finger_move(css(".plot"), 150.0, 100.0, finger: 2)
+  tab.finger_up()
+  tab.finger_up(finger: 2)
   expect tab.value("Distance") == "2230"
 }
