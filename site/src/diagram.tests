@@ -104,3 +104,41 @@ test "so does scrolling past it with two fingers" {
   tab.finger_up(finger: 2)
   expect tab.value("Distance") == "2230"
 }
+
+type Gesture = scroll | spread | interrupted
+
+test "only a tap or a drag changes the route, however many fingers are on the diagram" {
+  (tab, fingers, gesture) = (open_phone(), each(2, 3), each(Gesture.scroll, :spread, :interrupted))
+  for finger in 1..=fingers {
+    tab.finger_down(css(".plot"), 60.0 + 40.0 * F64(finger), 200.0, finger: finger)
+  }
+
+  for finger in 1..=fingers {
+    (x, y) = match gesture {
+      :scroll => (60.0 + 40.0 * F64(finger), 100.0)
+      :spread => (120.0 * F64(finger) - 100.0, 200.0)
+      :interrupted => break
+    }
+
+    tab.finger_move(css(".plot"), x, y, finger: finger)
+  }
+
+  if gesture == :interrupted {
+    tab.cancel_touch()
+  } else {
+    for finger in 1..=fingers { tab.finger_up(finger: finger) }
+  }
+
+  expect tab.value("Distance") == "2230" and tab.is_disabled("Undo on the route")
+}
+
+test "a finger's drag sets the distance, and so does the next one" {
+  tab = open_phone()
+  width = tab.bounding_box(css(".plot")).width
+  for (share, distance) in [(0.5, "3000"), (0.25, "1500")] {
+    tab.finger_down(css(".plot"), width * 0.75, 200.0)
+    tab.finger_move(css(".plot"), width * share, 200.0)
+    tab.finger_up()
+    expect tab.value("Distance") == distance
+  }
+}
