@@ -19,9 +19,14 @@ pub fn Scale.line(self, stretches: [Stretch]) -> Text {
   @points(stretches.flat_map(stretch => stretch.readings))
 }
 
+// A drag belongs to the pointer that began it. `before` is the distance as it was then.
+data Drag { pointer: Int, before: Text }
+
 // The axes and the grid, which can be dragged across to set the distance.
 pub view Plot(leg: Leg, scale: Scale, children: view()) {
-  var before_drag: Text? = none
+  var drag: Drag? = none
+
+  fn is_dragging(event: PointerEvent) -> Bool { @drag?.pointer == event.id }
 
   fn move_to(event: PointerEvent) {
     span = span_of(leg.aircraft, :distance)
@@ -34,14 +39,14 @@ pub view Plot(leg: Leg, scale: Scale, children: view()) {
     <div
       class="plot"
       on.pointerdown={
-        if event.button != 0 { return }
-        @before_drag = desk.route.distance
+        if event.button != 0 or (@drag is not none and not is_dragging(event)) { return }
+        @drag = Drag { pointer: event.id, before: desk.route.distance }
         move_to(event)
       }
-      on.pointermove={if @before_drag is not none { move_to(event) }}
-      on.pointerup={@before_drag = none}
-      // A finger that turns out to be scrolling the page didn't mean to change anything.
-      on.pointercancel={if @before_drag.take() is some(distance) { desk.pick(:distance, distance) }}
+      on.pointermove={if is_dragging(event) { move_to(event) }}
+      on.pointerup={if is_dragging(event) { @drag = none }}
+      // A finger that turns out to be scrolling or zooming the page didn't mean to change anything.
+      on.pointercancel={if @drag.take() is some(ended) { desk.pick(:distance, ended.before) }}
     >
       for tick in scale.up.ticks() {
         <div class="level" style.top="{scale.y(tick)}%"><span>{number(tick)}</span></div>
