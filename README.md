@@ -51,7 +51,7 @@ These hold for every table and route that can be typed, of the two plans that th
 
 ### Where the proofs stop
 
-- They count fuel in whole kilograms, each burned at the rate for its heaviest moment. "Could go" and "would break" go by that count. It asks for a few kilograms more than a continuous burn does, which can cost a seat that would only just fit.
+- They count fuel in whole kilograms, each burned at the rate for its heaviest moment. "Could go" and "would break" go by that count. It asks for a few kilograms more than a continuous burn does. On the Sarus that can cost one seat. Where the tanks bind and the burn table is nearly level it can cost dozens, since a kilogram of fuel is then worth a seat or more.
 - Past its last row the burn table is taken to be level. No plan flies there, but a load that's too heavy to take off is judged that way against the other limits.
 - They start from the number that's read from each field. Of that reading, it's only proved that plain digits, with or without a minus, give their own number, up to a million.
 - They end before anything is drawn. For the charts' sums, they don't rule out a panic.

@@ -143,3 +143,21 @@ test "a sharp bend in the burn table doesn't sell a seat that the fuel can't car
 test "rounding doesn't leave a long flight short of fuel" {
   fly_forward(plain_sarus(), Flight { distance: 4538, tailwind: 1, diversion: 2, runway: none })
 }
+
+// Where the tanks bind and weight hardly changes the burn, a kilogram of fuel is worth a seat or
+// more. So the rounding can cost many, though no more than a slightly longer route would.
+test "on a nearly level burn table, rounding costs less than three more kilometres" {
+  rows = [Point { x: 40_000, y: 2400 }, Point { x: 80_000, y: 2450 }]
+  aircraft = sarus_with(it => it.burn = rows)
+  var most_lost = 0
+  for distance in 3770..=3800 {
+    flight = Flight { ..samples.hot_delhi, distance }
+    :flies(made) = plan(aircraft, flight) else panic("it can't fly {distance} km")
+    exact = model.worked(flight, sheet: aircraft.sheet)
+    farther = model.worked(Flight { ..flight, distance: distance + 3 }, sheet: aircraft.sheet)
+    expect farther.payload <= made.payload <= exact.payload
+    most_lost = max(most_lost, exact.passengers - made.load.passengers)
+  }
+
+  expect most_lost == 10
+}
