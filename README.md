@@ -9,6 +9,13 @@ It's written in Stet, whose pages are experimental, and it has only been tried i
     stet test --thorough --scripts      # runs the tests, some of them in Chromium
     stet release                        # writes the site to site/dist
 
+## Open questions for the owner
+
+- **Should the page warn when a few kilograms of fuel decide many seats?** Rounding fuel up costs the Sarus one seat at about one distance in twelve. On a nearly level burn table it has cost 45, within a few kilometres of the aircraft's range. It never adds a seat.
+- **Should an edited table be harder to lose?** Only one is kept, so "Restore the original" and then a reload loses it for good. The page could keep the last one, or offer a download.
+- **Should the route study say which table it's using?** It doesn't show that the table has been edited. And if a saved table or route can't be read, the page starts from the original without a word.
+- **Should numbers be read with Indian commas?** 1,00,000 is refused, and has to be 100000 or 100,000. Only a much larger aircraft has such weights.
+
 ## Using it
 
 Pick two airports, or one of the examples. That fills in rough figures for the distance, the summer temperatures, the elevations and the diversions. Type over any of them, and set the wind. Turn round swaps the two ends, and Undo takes back any change to the route.
@@ -32,7 +39,7 @@ The route and the table are saved in the browser. Each has its own Undo, which l
 
 ### Proved
 
-These hold for every table and route that can be typed, of the two plans that the page is handed. The main claims are in site/src/promises.stet, readings.stet and study.stet.
+These hold for every table and route that can be typed, of the plans and lines that the page is handed. The main claims are in site/src/promises.stet, readings.stet, study.stet and envelope.stet.
 
 - **Each direction is the one that was typed.** It has the typed table and distance, the wind with its own sign, its own end's runway and the far end's diversion.
 - **No plan is over a limit:** the takeoff weight, what the runway allows, the landing weight, the zero-fuel weight or the tanks' capacity.
@@ -46,7 +53,8 @@ These hold for every table and route that can be typed, of the two plans that th
 - **There's an estimate exactly when** the table makes sense, and every entry is a whole number within the table's ends. Otherwise each fault in the table is listed, or if it has none, each wrong entry gets a warning, and no other does.
 - **Worse conditions never carry more:** a longer route or diversion, a stronger headwind, or a hotter or higher runway.
 - **The charts' loads are true plans.** Each point that's worked out for the diagram, each step of the costs and each temperature's bar is the fullest load for its conditions, which are inside the table.
-- **The diagram's line is never out by more than 1% of a full load,** and runs from the shortest route to the last kilometre that can be flown.
+- **The diagram's line is never out by more than 1% of the most that the aircraft can carry,** and runs from the shortest route to the last kilometre that can be flown.
+- **Choosing an airport leaves the other end and the wind alone.**
 - **Working out the two plans always ends, and never panics.**
 
 ### Where the proofs stop
@@ -61,7 +69,7 @@ These hold for every table and route that can be typed, of the two plans that th
 - That the count of kilograms matches a continuous burn. On generated burn tables with sharp bends it's never short, and leaves about 2 kg over at most, plus 1 kg for each hour. Tests also compare it with Breguet's range equation, and fly plans forward in steps of seconds.
 - Reading commas and spaces in a number, and refusing what isn't one.
 - Which limit each stretch of the diagram is named for, and the words of the advice and the warnings.
-- All that the page shows, edits and saves. Page tests read the figures back, and compare them with sums done by hand or with site/src/model.tests. That's a plain planner in floating point, which shares only its types and the Sarus's table with the real one.
+- All that the page shows, edits, undoes and saves. Page tests read the figures back, and compare them with sums done by hand or with site/src/model.tests. That's a plain planner in floating point, which shares only its types and the Sarus's table with the real one.
 
 No rule is left to a check at run time.
 
