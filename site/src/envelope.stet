@@ -79,6 +79,8 @@ fn readings(aircraft: Aircraft, flight: Flight) -> List<Reading> {
   while last.distance < span.high {
     invariant stride >= 1 or last.distance == span.high
     invariant found.size > 0 and found[0].distance == span.low and found[found.size - 1] == last
+
+    // A reading is only kept if it's the next kilometre's, or the payload has hardly fallen.
     invariant cuts_no_corner(found, aircraft)
 
     if read_at(aircraft, flight, last.distance + stride) is some(next)

@@ -16,6 +16,8 @@ pub proof fn thinner_air_lifts_no_more(aircraft: Aircraft, thick: Runway, thin: 
   rows_fall(aircraft, i - 1, i, thick.elevation, thick.elevation)
   rows_fall(aircraft, j - 1, j, thin.elevation, thin.elevation)
   prove is_limit_between(rows[i - 1], rows[i], thick.temperature, thick.elevation, more)
+
+  // The thinner air's limit is read in the same way, between its own two rows.
   prove is_limit_between(rows[j - 1], rows[j], thin.temperature, thin.elevation, less)
   if i == j {
     rows_fall(aircraft, i - 1, i - 1, thick.elevation, thin.elevation)
