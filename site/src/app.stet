@@ -9,6 +9,7 @@ import ./fuel_panel { FuelPanel }
 import ./leg_card { LegCard }
 import ./limits_panel { LimitsPanel }
 import ./method { Method }
+import ./notices { UnreadNotices }
 import ./route_form { RouteForm }
 import ./sheet_editor { SheetEditor }
 import ./study { Leg }
@@ -39,6 +40,7 @@ view Page() {
     </tabs.Tabs>
   </header>
   <main class="desk" data-screen={@screen}>
+    <UnreadNotices/>
     <div class="controls">
       if @screen == :route { <Effect/> }
       <RouteForm/>

@@ -6,11 +6,14 @@ import ./route { Field, Route }
 import ./sheet { Sheet, sarus }
 import ./study { study }
 
-// Undo mustn't erase what another tab has done, so that ends the history.
-live saved_route =
-  storage.slot("route", Route.between(:delhi, :trivandrum, -40), on.outside_change: forget_routes())
+const route_key = "route"
+const sheet_key = "aircraft"
+const starting_route = Route.between(:delhi, :trivandrum, -40)
 
-live saved_sheet = storage.slot("aircraft", sarus, on.outside_change: @sheet_history.clear())
+// Undo mustn't erase what another tab has done, so that ends the history.
+live saved_route = storage.slot(route_key, starting_route, on.outside_change: forget_routes())
+
+live saved_sheet = storage.slot(sheet_key, sarus, on.outside_change: @sheet_history.clear())
 
 // A run of keys in one field, or of moves of its slider or chart, is undone as one step. It only
 // joins the history when it's over, so one that's put back as it was leaves no step.
@@ -25,6 +28,15 @@ pub live sheet = @saved_sheet.value
 pub live aircraft = Aircraft.of(@sheet)
 pub live findings = study(@sheet, @route)
 
+// Whether the default is standing in for a save that can't be read. That text stays in storage
+// until there's a change to save, so these outlast a reload. A change that couldn't be saved counts
+// too.
+pub live is_route_unread =
+  @saved_route.is_unreadable and not @saved_route.has_failed and @route == starting_route
+
+pub live is_sheet_unread =
+  @saved_sheet.is_unreadable and not @saved_sheet.has_failed and @sheet == sarus
+
 live is_mid_stroke = @stroke is some(latest) and latest.before != @route
 pub live can_undo_route = @is_mid_stroke or @route_history.can_undo()
 pub live can_redo_route = not @is_mid_stroke and @route_history.can_redo()
@@ -33,6 +45,23 @@ pub fn enter(field: Field, text: Str) { write(field, text, true) }
 
 // Fills in a field from a slider or a chart.
 pub fn pick(field: Field, text: Str) { write(field, text, false) }
+
+// A field as it was before a drag, and the unreadable save that the drag would replace, if any.
+pub type Mark { field: Field, text: Text, unread: Text? }
+
+pub fn mark(field: Field) -> Mark {
+  @saved_route.read_again()
+  unread = if @is_route_unread { Storage.get(:local, route_key) } else { none }
+  Mark { field, text: @route.text(field), unread }
+}
+
+// Takes back a drag that wasn't meant, so that it doesn't count as a change to the route.
+pub fn return_to(before: Mark) {
+  pick(before.field, before.text)
+  if before.unread is some(text) and @route == starting_route {
+    _ = Storage.set(:local, route_key, text)
+  }
+}
 
 fn write(field: Field, text: Str, is_typed: Bool) {
   @saved_route.read_again()
@@ -86,6 +115,22 @@ pub fn undo_sheet() {
 pub fn redo_sheet() {
   var later = newest_sheet()
   if @sheet_history.redo(edit later) { @saved_sheet.set(later) }
+}
+
+pub fn accept_starting_route() {
+  @saved_route.read_again()
+  if @is_route_unread { clear_unread(route_key) }
+}
+
+pub fn accept_original_sheet() {
+  @saved_sheet.read_again()
+  if @is_sheet_unread { clear_unread(sheet_key) }
+}
+
+// Removing works even if storage is full. If there's room, the text goes where a slot would put it.
+fn clear_unread(key: Str) {
+  text = Storage.get(:local, key)
+  if Storage.set(:local, key, none) { _ = Storage.set(:local, "{key}.unread", text) }
 }
 
 // A tab that was asleep may not have heard what another has saved, so each step starts from these.

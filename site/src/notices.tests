@@ -181,3 +181,9 @@ test "a notice never calls her own table the original" {
   tab.reload()
   expect seats_out(tab) == "155" and notices(tab) == [table_notice]
 }
+
+test "a double click on one notice doesn't end the one that moves up into its place" {
+  tab = open_with_both_damaged()
+  tab.double_click(css(".unread[data-save=aircraft] button"))
+  expect notices(tab) == [route_notice]
+}

@@ -20,7 +20,7 @@ pub fn Scale.line(self, stretches: [Stretch]) -> Text {
 }
 
 // A drag belongs to the pointer that began it. `before` is the distance as it was then.
-data Drag { pointer: Int, before: Text }
+data Drag { pointer: Int, before: desk.Mark }
 
 // The axes and the grid, which can be dragged across to set the distance.
 pub view Plot(leg: Leg, scale: Scale, children: view()) {
@@ -40,13 +40,13 @@ pub view Plot(leg: Leg, scale: Scale, children: view()) {
       class="plot"
       on.pointerdown={
         if event.button != 0 or (@drag is not none and not is_dragging(event)) { return }
-        @drag = Drag { pointer: event.id, before: desk.route.distance }
+        @drag = Drag { pointer: event.id, before: desk.mark(:distance) }
         move_to(event)
       }
       on.pointermove={if is_dragging(event) { move_to(event) }}
       on.pointerup={if is_dragging(event) { @drag = none }}
       // A finger that turns out to be scrolling or zooming the page didn't mean to change anything.
-      on.pointercancel={if @drag.take() is some(ended) { desk.pick(:distance, ended.before) }}
+      on.pointercancel={if @drag.take() is some(ended) { desk.return_to(ended.before) }}
     >
       for tick in scale.up.ticks() {
         <div class="level" style.top="{scale.y(tick)}%"><span>{number(tick)}</span></div>

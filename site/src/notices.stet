@@ -1,0 +1,24 @@
+// What the planner has to know about the table and the route before she reads any result.
+import icons { Icon }
+import ./desk
+
+pub view UnreadNotices() {
+  if desk.is_sheet_unread {
+    <Unread data-save="aircraft" on.accept={desk.accept_original_sheet()}>
+      "Your saved aircraft table couldn't be read, so this is the original."
+    </Unread>
+  }
+  if desk.is_route_unread {
+    <Unread data-save="route" on.accept={desk.accept_starting_route()}>
+      "Your saved route couldn't be read, so this is the starting one."
+    </Unread>
+  }
+}
+
+view Unread(children: view(), on.accept, ...div) {
+  <div class="notice unread" role="alert" ...>
+    <Icon name={icons.triangle_alert}/>
+    <p>children()</p>
+    <button class="small" on.click={on.accept()}>"Carry on"</button>
+  </div>
+}
