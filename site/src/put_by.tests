@@ -1,14 +1,28 @@
-import test_tabs { css, open_tab }
+// Whatever table "Restore the original" replaces, she can get back.
+import json
+import test_tabs { BrowserTab, css, open_tab }
+import ./curve { Entry }
 import ./editing { seats_out, set_figure }
+import ./sheet { Sheet, sarus }
 
 with test_tabs
 
 const restore = "Restore the original"
 const bring_back = "Bring back my table"
+const put_by_key = "put_by_aircraft"
 
-test "a table that was restored over can be brought back after a reload" {
+fn open_editor() -> BrowserTab {
   tab = open_tab("/")
   tab.click("Aircraft table")
+  tab
+}
+
+fn saved(tab: BrowserTab) -> Sheet {
+  json.decode<Sheet>(tab.stored(:local, "aircraft") else return sarus)
+}
+
+test "a table that was restored over can be brought back after a reload" {
+  tab = open_editor()
   expect not tab.is_visible(bring_back)
   set_figure(tab, :bags, "25")
   tab.click(css(".runway b", text: "63,800"))
@@ -45,5 +59,183 @@ test "if the browser can't keep her table, Restore changes nothing and says why"
   tab.click(restore)
   expect tab.has_text(css("body"), "couldn't keep your table") and seats_out(tab) == "147"
   tab.reload()
+  expect seats_out(tab) == "147"
+}
+
+test "any table comes back exactly, in another tab, whatever its faults" (hers: Sheet) {
+  set_time_limit(2m)
+  tab = open_editor()
+  tab.store(:local, "aircraft", json.encode(hers))
+  tab.click(restore)
+  expect saved(tab) == sarus
+  tab.close()
+  other = open_editor()
+  other.click(bring_back)
+  expect saved(other) == hers
+}
+
+// The ticket's rules, for a table whose bags are all that's changed.
+data Model {
+  bags: Entry = 20,
+  put_by: Entry? = none,
+  undo: List<Entry> = [],
+  redo: List<Entry> = [],
+}
+
+fn Model.change_to(edit self, bags: Entry) {
+  if bags == @bags { return }
+  @undo.push(@bags)
+  @redo.clear()
+  @bags = bags
+}
+
+fn Model.is_offering(self) -> Bool { @bags == 20 and @put_by is not none }
+
+type Step =
+  | type_20
+  | type_25
+  | type_30
+  | restore
+  | restore_when_full
+  | bring_back
+  | undo
+  | redo
+  | reload
+
+fn take_step(tab: BrowserTab, edit model: Model, step: Step) {
+  match step {
+    :type_20 | :type_25 | :type_30 => {
+      bags = if step == :type_20 { 20 } else if step == :type_25 { 25 } else { 30 }
+      set_figure(tab, :bags, "{bags}")
+      model.change_to(bags)
+    }
+    :restore => if model.bags != 20 {
+      tab.click(restore)
+      model.put_by = model.bags
+      model.change_to(20)
+    }
+    // Full storage may still take a text that it already has.
+    :restore_when_full => if model.bags != 20 and model.put_by != model.bags {
+      tab.set_storage_full(true)
+      tab.click(restore)
+      tab.set_storage_full(false)
+    }
+    :bring_back => if model.is_offering() and model.put_by is some(bags) {
+      tab.click(bring_back)
+      model.change_to(bags)
+    }
+    :undo => if model.undo.pop() is some(bags) {
+      tab.click("Undo")
+      model.redo.push(replace(edit model.bags, bags))
+    }
+    :redo => if model.redo.pop() is some(bags) {
+      tab.click("Redo")
+      model.undo.push(replace(edit model.bags, bags))
+    }
+    :reload => {
+      tab.reload()
+      tab.click("Aircraft table")
+      model = Model { ..model, undo: [], redo: [] }
+    }
+  }
+}
+
+fn follow(steps: [Step]) {
+  (tab, other) = (open_editor(), open_editor())
+  var model = Model {}
+  for step in steps {
+    take_step(tab, edit model, step)
+    for shown in [tab, other] {
+      expect shown.texts(css("[data-figure=bags]")) == ["{model.bags}"]
+      expect shown.is_visible(bring_back) == model.is_offering()
+    }
+
+    expect tab.is_disabled("Undo") == model.undo.is_empty()
+    expect tab.is_disabled("Redo") == model.redo.is_empty()
+    expect tab.stored(:local, put_by_key)
+      == model.put_by.map(bags => json.encode(Sheet { ..sarus, bags }))
+  }
+}
+
+test "Undo, Redo and a refused Restore leave the put-by table alone" {
+  follow([
+    :type_25, :restore, :type_30, :restore, :undo, :undo, :undo, :redo, :bring_back, :undo, :redo,
+    :type_25, :restore_when_full, :type_20, :bring_back, :reload, :restore, :bring_back,
+  ])
+}
+
+type Steps = List<Step> where it.size <= 12
+
+test "after any steps, both tabs show and offer what the rules say" (steps: Steps) {
+  set_time_limit(3m)
+  follow([Step.type_25, :restore] + steps)
+}
+
+// The ways in which a tab can miss what another has saved.
+type Missed = while_asleep | after_failed_save
+
+fn miss(tab: BrowserTab, how: Missed, theirs: Sheet) {
+  if how == :after_failed_save {
+    tab.set_storage_full(true)
+    set_figure(tab, :seats, "150")
+    tab.click("Undo")
+    tab.set_storage_full(false)
+  }
+
+  tab.store(:local, "aircraft", json.encode(theirs), is_heard: how != :while_asleep)
+}
+
+test "Bring back never overwrites another tab's changes, and nor does undoing it" {
+  (tab, theirs) = (open_editor(), Sheet { ..sarus, bags: 30 })
+  set_figure(tab, :bags, "25")
+  tab.click(restore)
+  miss(tab, each(Missed.while_asleep, :after_failed_save), theirs)
+  if tab.is_visible(bring_back) { tab.click(bring_back) }
+  expect saved(tab) == theirs
+  if tab.is_enabled("Undo") { tab.click("Undo") }
+  expect saved(tab) == theirs
+}
+
+test "Restore never loses a table that another tab has saved" {
+  (tab, theirs) = (open_editor(), Sheet { ..sarus, bags: 30 })
+  set_figure(tab, :bags, "25")
+  miss(tab, each(Missed.while_asleep, :after_failed_save), theirs)
+  tab.click(restore)
+  other = open_editor()
+  if other.is_visible(bring_back) { other.click(bring_back) }
+  expect saved(other) == theirs
+}
+
+test "Restore doesn't put the original by, if another tab has restored it already" {
+  tab = open_editor()
+  set_figure(tab, :bags, "25")
+  tab.store(:local, put_by_key, json.encode(Sheet { ..sarus, bags: 30 }), is_heard: false)
+  tab.store(:local, "aircraft", json.encode(sarus), is_heard: false)
+  tab.click(restore)
+  tab.click(bring_back)
+  expect saved(tab) == Sheet { ..sarus, bags: 30 }
+}
+
+test "Bring back takes the newest table that's put by" {
+  tab = open_editor()
+  set_figure(tab, :bags, "25")
+  tab.click(restore)
+  tab.store(:local, put_by_key, json.encode(Sheet { ..sarus, bags: 30 }), is_heard: false)
+  tab.click(bring_back)
+  expect saved(tab) == Sheet { ..sarus, bags: 30 }
+}
+
+test "a put-by table that can't be read isn't offered, and the next Restore replaces it" {
+  tab = open_editor()
+  set_figure(tab, :bags, "25")
+  tab.click(restore)
+  tab.store(:local, put_by_key, "[1, 2")
+  expect not tab.is_visible(bring_back)
+  tab.reload()
+  tab.click("Aircraft table")
+  expect not tab.is_visible(bring_back) and tab.count(css(".unread")) == 0
+  set_figure(tab, :bags, "25")
+  tab.click(restore)
+  tab.click(bring_back)
   expect seats_out(tab) == "147"
 }
