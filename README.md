@@ -12,7 +12,6 @@ It's written in Stet, whose pages are experimental, and it has only been tried i
 ## Open questions for the owner
 
 - **Should the page warn when a few kilograms of fuel decide many seats?** Rounding fuel up costs the Sarus one seat at about one distance in twelve. On a nearly level burn table it has cost 45, within a few kilometres of the aircraft's range. It never adds a seat.
-- **Should an edited table be harder to lose?** Only one is kept, so "Restore the original" and then a reload loses it for good. The page could keep the last one, or offer a download.
 - **Should the route study say which table it's using?** It doesn't show that the table has been edited.
 - **Should numbers be read with Indian commas?** 1,00,000 is refused, and has to be 100000 or 100,000. Only a much larger aircraft has such weights.
 
@@ -24,6 +23,8 @@ Pick two airports, or one of the examples. That fills in rough figures for the d
 - **Aircraft table** has the weights, the runway table and the burn table. Change a cell, or paste from a spreadsheet. Each change can be undone. If a row changes while you're typing in it, as it can from another tab, you're told, and the row is left alone.
 
 The route and the table are saved in the browser. Each has its own Undo, which lasts until the page is reloaded or another tab changes it.
+
+"Restore the original" first puts your table by in the browser, even if it has faults. If the browser can't keep it, you're told and nothing changes. One table is kept, until the next Restore replaces it. While the original is in use, "Bring back my table" brings it back, after a reload or in another tab too, unless it can't be read. Each is one step of Undo, and Undo and Redo leave the put-by table alone. Neither overwrites what another tab has saved: Restore puts it by, and Bring back is refused.
 
 If a save can't be read, the page starts from the original table or the starting route, and says so at the top of both screens. Each notice stays, through reloads too, until you change what it names or press its Carry on. A tab that's already open goes on showing what it had.
 

@@ -1,4 +1,5 @@
 // The page's state: the route and the aircraft's sheet, which are saved in the browser.
+import json
 import storage
 import extra/undo
 import ./aircraft { Aircraft }
@@ -8,12 +9,17 @@ import ./study { study }
 
 const route_key = "route"
 const sheet_key = "aircraft"
+const put_by_key = "put_by_aircraft"
 const starting_route = Route.between(:delhi, :trivandrum, -40)
 
 // Undo mustn't erase what another tab has done, so that ends the history.
 live saved_route = storage.slot(route_key, starting_route, on.outside_change: forget_routes())
 
 live saved_sheet = storage.slot(sheet_key, sarus, on.outside_change: @sheet_history.clear())
+
+// The table that Restore last replaced. A slot goes on holding a value that it failed to save, so
+// this one is only read, and Restore writes to its key.
+live put_by = storage.slot(put_by_key, sarus)
 
 // A run of keys in one field, or of moves of its slider or chart, is undone as one step. It only
 // joins the history when it's over, so one that's put back as it was leaves no step.
@@ -36,6 +42,8 @@ pub live is_route_unread =
 
 pub live is_sheet_unread =
   @saved_sheet.is_unreadable and not @saved_sheet.has_failed and @sheet == sarus
+
+pub live can_bring_back = @sheet == sarus and @put_by.found is not none and not @put_by.is_unreadable
 
 live is_mid_stroke = @stroke is some(latest) and latest.before != @route
 pub live can_undo_route = @is_mid_stroke or @route_history.can_undo()
@@ -104,18 +112,38 @@ pub fn redo_route() {
 pub fn change_sheet(change: fn(edit Sheet)) {
   var changed = newest_sheet()
   @sheet_history.change(edit changed, change)
-  @saved_sheet.set(changed)
+  save_sheet(changed)
 }
 
 pub fn undo_sheet() {
   var earlier = newest_sheet()
-  if @sheet_history.undo(edit earlier) { @saved_sheet.set(earlier) }
+  if @sheet_history.undo(edit earlier) { save_sheet(earlier) }
 }
 
 pub fn redo_sheet() {
   var later = newest_sheet()
-  if @sheet_history.redo(edit later) { @saved_sheet.set(later) }
+  if @sheet_history.redo(edit later) { save_sheet(later) }
 }
+
+// Returns false, and changes nothing, if the browser can't keep the table that would be replaced.
+pub fn restore_sheet() -> Bool {
+  replaced = newest_sheet()
+  if replaced == sarus { return true }
+  if not Storage.set(:local, put_by_key, json.encode(replaced)) { return false }
+  change_sheet(it => it = sarus)
+  true
+}
+
+// Returns false, and changes nothing, if it's no longer on offer. The table stays put by as well.
+pub fn bring_back_sheet() -> Bool {
+  _ = newest_sheet()
+  if not @can_bring_back { return false }
+  change_sheet(it => it = @put_by.value)
+  true
+}
+
+// After a failed save, a slot doesn't hear other tabs. `set` would then erase what they've saved.
+fn save_sheet(newer: Sheet) { @saved_sheet.change(it => it = newer) }
 
 pub fn accept_starting_route() {
   @saved_route.read_again()
@@ -142,5 +170,6 @@ fn newest_route() -> Route {
 
 fn newest_sheet() -> Sheet {
   @saved_sheet.read_again()
+  @put_by.read_again()
   @sheet
 }

@@ -1,9 +1,10 @@
 // Whatever table "Restore the original" replaces, she can get back.
 import json
+import random
 import test_tabs { BrowserTab, css, open_tab }
-import ./curve { Entry }
+import ./curve { Entry, Point }
 import ./editing { seats_out, set_figure }
-import ./sheet { Sheet, sarus }
+import ./sheet { Figure, RunwayRow, Sheet, sarus }
 
 with test_tabs
 
@@ -62,9 +63,28 @@ test "if the browser can't keep her table, Restore changes nothing and says why"
   expect seats_out(tab) == "147"
 }
 
-test "any table comes back exactly, in another tab, whatever its faults" (hers: Sheet) {
+// A run in Chromium takes seconds, so these tests draw from a few seeds.
+fn any_entry(edit rng: random.Rng) -> Entry { rng.between(-1_000_000, 1_000_000) }
+
+fn any_sheet(seed: Int) -> Sheet {
+  var rng = random.new(seed), sheet = Sheet { ..sarus, burn: [], runway: [] }
+  for figure in Figure.all { sheet.set(figure, any_entry(edit rng)) }
+  for _ in 0..seed * 4 {
+    sheet.burn.push(Point { x: any_entry(edit rng), y: any_entry(edit rng) })
+    sheet.runway.push(RunwayRow {
+      temperature: any_entry(edit rng),
+      sea_level: any_entry(edit rng),
+      at_1000: any_entry(edit rng),
+      at_2000: any_entry(edit rng),
+    })
+  }
+
+  sheet
+}
+
+test "any table comes back exactly, in another tab, whatever its faults" {
   set_time_limit(2m)
-  tab = open_editor()
+  (tab, hers) = (open_editor(), any_sheet(each(0..4)))
   tab.store(:local, "aircraft", json.encode(hers))
   tab.click(restore)
   expect saved(tab) == sarus
@@ -158,17 +178,17 @@ fn follow(steps: [Step]) {
 }
 
 test "Undo, Redo and a refused Restore leave the put-by table alone" {
+  set_time_limit(2m)
   follow([
     :type_25, :restore, :type_30, :restore, :undo, :undo, :undo, :redo, :bring_back, :undo, :redo,
     :type_25, :restore_when_full, :type_20, :bring_back, :reload, :restore, :bring_back,
   ])
 }
 
-type Steps = List<Step> where it.size <= 12
-
-test "after any steps, both tabs show and offer what the rules say" (steps: Steps) {
+test "after any steps, both tabs show and offer what the rules say" {
   set_time_limit(3m)
-  follow([Step.type_25, :restore] + steps)
+  var rng = random.new(each(0..4))
+  follow(List.filled_by(40, _ => Step.all[rng.below(Step.all.size)]))
 }
 
 // The ways in which a tab can miss what another has saved.

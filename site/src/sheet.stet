@@ -32,6 +32,11 @@ pub data Sheet {
 
 pub Sheet is Json
 
+// So a table that's saved or put by comes back exactly, whatever its faults.
+pub proof fn a_saved_sheet_reads_back(sheet: Sheet) {
+  claim json.try_decode<Sheet>(json.encode(sheet)) == sheet
+}
+
 pub const heaviest = 700_000
 
 // The sheet's single figures, with the values that each may take. The slowest speed is above the

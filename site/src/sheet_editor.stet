@@ -1,9 +1,24 @@
 // The screen where the aircraft's table is edited, with the effect on the route kept in view.
 import icons { Icon }
+import widgets/toasts
 import ./desk
 import ./effect { Effect }
 import ./sheet { sarus }
 import ./sheet_grids { BurnGrid, FiguresGrid, RunwayGrid }
+
+fn restore() {
+  if desk.restore_sheet() { return }
+  toasts.show(
+    "The browser couldn't keep your table, so nothing was changed. Its storage is full or blocked.",
+    kind: :error,
+    duration: 10s,
+  )
+}
+
+fn bring_back() {
+  if desk.bring_back_sheet() { return }
+  toasts.show("The table has changed meanwhile, so it was left alone.", kind: :warning)
+}
 
 pub view SheetEditor() {
   <Effect/>
@@ -30,11 +45,15 @@ pub view SheetEditor() {
         >
           <Icon name={icons.redo_2}/>"Redo"
         </button>
-        <button disabled={desk.sheet == sarus} on.click={desk.change_sheet(it => it = sarus)}>
-          "Restore the original"
-        </button>
+        <button disabled={desk.sheet == sarus} on.click={restore()}>"Restore the original"</button>
       </div>
     </header>
+    if desk.can_bring_back {
+      <div class="row put-by">
+        "Your edited table was put by when you restored the original."
+        <button class="small" on.click={bring_back()}>"Bring back my table"</button>
+      </div>
+    }
     <div class="grids">
       <div>
         <h3>"Weights and figures"</h3>
