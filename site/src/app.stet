@@ -9,7 +9,7 @@ import ./fuel_panel { FuelPanel }
 import ./leg_card { LegCard }
 import ./limits_panel { LimitsPanel }
 import ./method { Method }
-import ./notices { UnreadNotices }
+import ./notices { EditedNotice, UnreadNotices }
 import ./route_form { RouteForm }
 import ./sheet_editor { SheetEditor }
 import ./study { Leg }
@@ -41,6 +41,7 @@ view Page() {
   </header>
   <main class="desk" data-screen={@screen}>
     <UnreadNotices/>
+    if @screen == :route and desk.is_sheet_edited { <EditedNotice on.open={@screen = :aircraft}/> }
     <div class="controls">
       if @screen == :route { <Effect/> }
       <RouteForm/>

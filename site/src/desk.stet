@@ -31,6 +31,7 @@ pub var sheet_history = undo.History<Sheet>.new()
 
 pub live route = @saved_route.value
 pub live sheet = @saved_sheet.value
+pub live is_sheet_edited = @sheet != sarus
 pub live aircraft = Aircraft.of(@sheet)
 pub live findings = study(@sheet, @route)
 
@@ -41,9 +42,10 @@ pub live is_route_unread =
   @saved_route.is_unreadable and not @saved_route.has_failed and @route == starting_route
 
 pub live is_sheet_unread =
-  @saved_sheet.is_unreadable and not @saved_sheet.has_failed and @sheet == sarus
+  @saved_sheet.is_unreadable and not @saved_sheet.has_failed and not @is_sheet_edited
 
-pub live can_bring_back = @sheet == sarus and @put_by.found is not none and not @put_by.is_unreadable
+pub live can_bring_back =
+  not @is_sheet_edited and @put_by.found is not none and not @put_by.is_unreadable
 
 live is_mid_stroke = @stroke is some(latest) and latest.before != @route
 pub live can_undo_route = @is_mid_stroke or @route_history.can_undo()

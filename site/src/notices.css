@@ -4,3 +4,5 @@
 .notice > :global(svg), .notice button { flex: none }
 .unread { border-color: var(--warning); background: var(--warning-soft) }
 .unread > :global(svg) { color: var(--warning) }
+.edited { border-color: var(--passengers); background: var(--card) }
+.edited > :global(svg) { color: var(--passengers) }

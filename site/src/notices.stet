@@ -22,3 +22,11 @@ view Unread(children: view(), on.accept, ...div) {
     <button class="small" on.click={on.accept()}>"Carry on"</button>
   </div>
 }
+
+pub view EditedNotice(on.open) {
+  <div class="notice edited" role="status">
+    <Icon name={icons.pencil}/>
+    <p>"Using your edited aircraft table"</p>
+    <button class="small" on.click={on.open()}>"Open the table"</button>
+  </div>
+}

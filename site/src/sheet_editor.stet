@@ -3,7 +3,6 @@ import icons { Icon }
 import widgets/toasts
 import ./desk
 import ./effect { Effect }
-import ./sheet { sarus }
 import ./sheet_grids { BurnGrid, FiguresGrid, RunwayGrid }
 
 fn restore() {
@@ -26,7 +25,7 @@ pub view SheetEditor() {
     <header>
       <hgroup>
         <h2>
-          "The Sarus 180" if desk.sheet != sarus { ", with your changes" }
+          "The Sarus 180" if desk.is_sheet_edited { ", with your changes" }
         </h2>
         <p>"Double-click or tap a number to change it. You can paste from a spreadsheet too."</p>
       </hgroup>
@@ -45,7 +44,9 @@ pub view SheetEditor() {
         >
           <Icon name={icons.redo_2}/>"Redo"
         </button>
-        <button disabled={desk.sheet == sarus} on.click={restore()}>"Restore the original"</button>
+        <button disabled={not desk.is_sheet_edited} on.click={restore()}>
+          "Restore the original"
+        </button>
       </div>
     </header>
     if desk.can_bring_back {
