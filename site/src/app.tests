@@ -73,6 +73,14 @@ test "a blank or half-typed field doesn't leave the last answer showing" {
   expect warnings(tab) == ["Wind on the way out needs a whole number."] and seats(tab) == []
 }
 
+test "a distance is read with Indian commas, but not with a mix of both kinds" {
+  tab = open_tab("/")
+  tab.type("Distance", "1,00,000")
+  expect warnings(tab) == ["Distance is 100,000 km, but the table covers 200 to 6,000 km."]
+  tab.type("Distance", "1,00,000,000")
+  expect warnings(tab) == ["Distance needs a whole number."]
+}
+
 test "choosing an airport fills in its figures, and a reload keeps them" {
   tab = open_tab("/")
   tab.type("To", "Mumbai")

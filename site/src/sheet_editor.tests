@@ -157,3 +157,18 @@ test "a tab that was asleep doesn't erase what was saved meanwhile" {
   edit_cell(tab, "[data-figure=seats]", "180", "150")
   expect tab.texts(css("[data-figure=seats], [data-figure=bags]")) == ["150", "25"]
 }
+
+test "a figure can be typed or pasted with Indian commas, and is shown in thousands" {
+  tab = open_editor()
+  edit_cell(tab, "[data-figure=tanks]", "15,000", "1,00,000")
+  expect tab.texts(css("[data-figure=tanks]")) == ["100,000"]
+  tab.click(css("[data-figure=tanks]"))
+  tab.paste(css("[role=grid][aria-label='Weights and figures']"), "1,23,456")
+  expect tab.texts(css("[data-figure=tanks]")) == ["123,456"]
+  for typed in ["1,00,00", "10,0000", "1,0,000", "42,5"] {
+    edit_cell(tab, "[data-figure=tanks]", "123,456", typed)
+    expect tab.has_text(css(".grids"), "must be a whole number")
+    tab.press("escape")
+    expect tab.texts(css("[data-figure=tanks]")) == ["123,456"]
+  }
+}
