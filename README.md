@@ -12,7 +12,6 @@ It's written in Stet, whose pages are experimental, and it has only been tried i
 ## Open questions for the owner
 
 - **Should the page warn when a few kilograms of fuel decide many seats?** Rounding fuel up costs the Sarus one seat at about one distance in twelve. On a nearly level burn table it has cost 45, within a few kilometres of the aircraft's range. It never adds a seat.
-- **Should numbers be read with Indian commas?** 1,00,000 is refused, and has to be 100000 or 100,000. Only a much larger aircraft has such weights.
 
 ## Using it
 
@@ -20,6 +19,8 @@ Pick two airports, or one of the examples. That fills in rough figures for the d
 
 - **Route study** has the seats and cargo each way, and a payload and range diagram that you can drag across. Below those are what each condition costs, the load at every temperature, the fuel part by part, and how close each limit is. Whenever the table differs from the original, it says so at the top.
 - **Aircraft table** has the weights, the runway table and the burn table. Change a cell, or paste from a spreadsheet. Each change can be undone. If a row changes while you're typing in it, as it can from another tab, you're told, and the row is left alone.
+
+A number that's typed or pasted may have commas, either all in thousands (100,000) or all Indian (1,00,000). Figures are shown in thousands.
 
 The route and the table are saved in the browser. Each has its own Undo, which lasts until the page is reloaded or another tab changes it.
 

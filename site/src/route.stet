@@ -69,11 +69,25 @@ pub fn Route.text(self, field: Field) -> edit Text {
 
 pub fn Route.number(self, field: Field) -> Int? { whole_number(@text(field)) }
 
-// A comma is only accepted between thousands, since "42,5" isn't meant as 425.
+// Commas have to be all in thousands or all Indian, since "42,5" isn't meant as 425.
 pub fn whole_number(typed: Str) -> Int? {
   text = typed.trim().replace("−", "-")
   number = try text.replace(",", "").to_int()
-  if text.has(',') and text != number.with_commas() { none } else { number }
+  if not text.has(',') { return number }
+  if text == number.with_commas() or text == with_indian_commas(number) { number } else { none }
+}
+
+// The last three digits are a group, and those before them go in pairs, as in 1,23,45,678.
+fn with_indian_commas(number: Int) -> Text {
+  plain = "{number}"
+  var text = "", left = Int(plain.size)
+  for character in plain.chars {
+    text.push_char(character)
+    left -= 1
+    if character.is_digit() and left >= 3 and left % 2 == 1 { text.push(',') }
+  }
+
+  text
 }
 
 // The sliders, the diagram and the airports all fill in a field by writing a number there.
