@@ -172,3 +172,10 @@ test "a figure can be typed or pasted with Indian commas, and is shown in thousa
     expect tab.texts(css("[data-figure=tanks]")) == ["123,456"]
   }
 }
+
+test "an open Tank capacity shows all of 7,00,000" {
+  tab = open_editor()
+  tab.double_click(css("[data-figure=tanks]"))
+  tab.type(css(".grids input"), "7,00,000")
+  expect not tab.overflows_horizontally(css(".grids input"))
+}
