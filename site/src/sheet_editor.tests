@@ -1,5 +1,5 @@
 import json
-import test_tabs { BrowserTab, css, open_tab }
+import test_tabs { BrowserTab, css, open_blank_tab, open_tab }
 import ./model { from_delhi, worked }
 import ./reading { seats, warnings }
 import ./sheet { Sheet, sarus }
@@ -178,4 +178,23 @@ test "an open Tank capacity shows all of 7,00,000" {
   tab.double_click(css("[data-figure=tanks]"))
   tab.type(css(".grids input"), "7,00,000")
   expect not tab.overflows_horizontally(css(".grids input"))
+}
+
+test "so does an open cell in every column, at the narrowest width of each layout" {
+  set_time_limit(2m)
+  (tab, has_touch) = (open_blank_tab(), each(false, true))
+  if has_touch { tab.add_touch_screen() }
+  tab.visit("/")
+  tab.click("Aircraft table")
+  for width in [320, 897, 1089] {
+    tab.resize(width, 800)
+    for shown in ["15,000", "35", "66,800", "61,600", "56,000", "70,000", "2,760"] {
+      cell = css(".grids b", text: shown)
+      if has_touch { tab.tap(cell) } else { tab.double_click(cell) }
+      tab.type(css(".grids input"), "7,00,000")
+      expect (width, shown, tab.overflows_horizontally(css(".grids input")))
+        == (width, shown, false)
+      tab.press("escape")
+    }
+  }
 }
