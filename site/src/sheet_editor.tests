@@ -198,3 +198,24 @@ test "so does an open cell in every column, at the narrowest width of each layou
     }
   }
 }
+
+// A first change takes away both the offer to bring a table back and the table's notice.
+type Above = nothing | offer | notice
+
+test "a double click that also finishes the first change opens the cell that it began on" {
+  (tab, above) = (open_editor(), each(Above.nothing, :offer, :notice))
+  tab.resize(each(800, 1280), 800)
+  match above {
+    :nothing => {}
+    :offer => {
+      edit_cell(tab, "[data-figure=seats]", "180", "150")
+      tab.click("Restore the original")
+    }
+    :notice => tab.store(:local, "aircraft", "[1, 2")
+  }
+
+  tab.double_click(css("[data-figure=tanks]"))
+  tab.type(css(".grids input"), "16000")
+  tab.double_click(css("[data-figure=empty]"))
+  expect tab.value(css(".grids input")) == "41,000"
+}
