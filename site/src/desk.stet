@@ -44,8 +44,8 @@ pub live is_route_unread =
 pub live is_sheet_unread =
   @saved_sheet.is_unreadable and not @saved_sheet.has_failed and not @is_sheet_edited
 
-pub live can_bring_back =
-  not @is_sheet_edited and @put_by.found is not none and not @put_by.is_unreadable
+pub live has_put_by = @put_by.found is not none and not @put_by.is_unreadable
+pub live can_bring_back = @has_put_by and not @is_sheet_edited
 
 live is_mid_stroke = @stroke is some(latest) and latest.before != @route
 pub live can_undo_route = @is_mid_stroke or @route_history.can_undo()

@@ -3,10 +3,23 @@ import icons { Icon }
 import ./desk
 
 pub view UnreadNotices() {
+  // The change that ends the table's notice may be made by the first half of a double click. So its
+  // room is kept for a moment, or the second half would land on another cell.
+  var is_keeping_room = false
+
+  task keep_room {
+    restart on desk.is_sheet_unread
+
+    if not desk.is_sheet_unread and desk.is_sheet_edited { await sleep(1s) }
+    @is_keeping_room = desk.is_sheet_unread
+  }
+
   if desk.is_sheet_unread {
     <Unread data-save="aircraft" on.accept={desk.accept_original_sheet()}>
       "Your saved aircraft table couldn't be read, so this is the original."
     </Unread>
+  } else if @is_keeping_room {
+    <div class="notice gap"></div>
   }
   if desk.is_route_unread {
     <Unread data-save="route" on.accept={desk.accept_starting_route()}>

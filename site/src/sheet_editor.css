@@ -1,4 +1,4 @@
-.put-by { justify-content: space-between; margin-bottom: 0.75rem; padding: 0.5rem 0.75rem; border: 1px solid var(--border); border-radius: var(--radius) }
+.put-by { justify-content: space-between; min-height: 3rem; margin-bottom: 0.75rem; padding: 0.4rem 0.75rem; border: 1px solid var(--border); border-radius: var(--radius) }
 
 .grids { display: grid; grid-template-columns: minmax(0, 4fr) minmax(0, 5fr); gap: 0 2.5rem }
 h3 { margin-block: 0.6rem 0.4rem; font-size: 0.95rem; font-weight: 700 }

@@ -49,10 +49,13 @@ pub view SheetEditor() {
         </button>
       </div>
     </header>
-    if desk.can_bring_back {
+    // The line stays when its button goes, or the grids would move in the middle of a double click.
+    if desk.has_put_by {
       <div class="row put-by">
-        "Your edited table was put by when you restored the original."
-        <button class="small" on.click={bring_back()}>"Bring back my table"</button>
+        "Your earlier table is put by, until the next Restore replaces it."
+        if desk.can_bring_back {
+          <button class="small" on.click={bring_back()}>"Bring back my table"</button>
+        }
       </div>
     }
     <div class="grids">
