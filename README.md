@@ -9,10 +9,6 @@ It's written in Stet, whose pages are experimental, and it has only been tried i
     stet test --thorough --scripts      # runs the tests, some of them in Chromium
     stet release                        # writes the site to site/dist
 
-## Open questions for the owner
-
-- **Should the page warn when a few kilograms of fuel decide many seats?** Rounding fuel up costs the Sarus one seat at about one distance in twelve. On a nearly level burn table it has cost 45, within a few kilometres of the aircraft's range. It never adds a seat.
-
 ## Using it
 
 Pick two airports, or one of the examples. That fills in rough figures for the distance, the summer temperatures, the elevations and the diversions. Type over any of them, and set the wind. Turn round swaps the two ends, and Undo takes back any change to the route.
@@ -36,7 +32,7 @@ If a save can't be read, the page starts from the original table or the starting
 - The wind is steady and along the route, so a headwind out is a tailwind back. A diversion is always flown into it.
 - The runway table goes by temperature and by elevation, up to 2,000 m. Runway length, wet runways, landing distance and balance are left out.
 - If a condition at either end is outside the table, neither direction gets an estimate. Nor does a table that contradicts itself, such as one in which a hotter runway lifts more.
-- Everything is entered in whole numbers. Fuel is rounded up, so a part can be 1 kg over a sum that comes out even by hand, and what a runway allows is rounded down.
+- Everything is entered in whole numbers. Fuel is rounded up, so a part can be 1 kg over a sum that comes out even by hand, and what a runway allows is rounded down. That can cost seats but never adds one, so it gets no warning.
 
 ## The rules, and how they're checked
 

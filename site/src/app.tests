@@ -113,4 +113,8 @@ test "the method is there for whoever opens it" {
   expect not tab.is_visible("Start from the worst ending.")
   tab.click("How the figures are worked out")
   expect tab.is_visible("Start from the worst ending.")
+  expect tab.has_text(
+    css(".method"),
+    "It can cost a seat, or many near the aircraft's range if the burn table is nearly level.",
+  )
 }
