@@ -95,6 +95,21 @@ test "saved data that can't be read leaves the first screen as it was" with test
   expect seats(tab) == ["155 of 180 seats", "180 of 180 seats"]
 }
 
+// These are written out, so that a change to how things are saved can't change them too.
+const old_route = `{"home":{"airport":"delhi","temperature":"44","elevation":"237","diversion":"230"},"away":{"airport":"trivandrum","temperature":"32","elevation":"5","diversion":"190"},"distance":"2,230","wind":"-40"}`
+
+const old_sheet = `{"empty":41000,"max_zero_fuel":61000,"max_landing":64500,"max_takeoff":72000,"tanks":15000,"seats":180,"person":75,"bags":25,"hold":4000,"speed":820,"climb_minutes":15,"taxi":200,"contingency_percent":5,"reserve_minutes":30,"shortest_route":200,"longest_route":6000,"longest_diversion":1500,"strongest_wind":200,"burn":[{"x":40000,"y":1850},{"x":50000,"y":2100},{"x":60000,"y":2400},{"x":70000,"y":2760},{"x":80000,"y":3180}],"runway":[{"temperature":30,"sea_level":74500,"at_1000":69000,"at_2000":63000},{"temperature":40,"sea_level":69500,"at_1000":64200,"at_2000":58400},{"temperature":45,"sea_level":66800,"at_1000":61600,"at_2000":56000}]}`
+
+test "a route and a table that an earlier version saved open as they were" with test_tabs {
+  tab = open_tab("/")
+  tab.store(:local, "route", old_route)
+  tab.store(:local, "aircraft", old_sheet)
+  tab.reload()
+  expect tab.value("Distance") == "2,230" and tab.count(css(".unread")) == 0
+  expect seats(tab) == ["147 of 180 seats", "180 of 180 seats"]
+  expect tab.texts(css(".cargo")) == ["32 kg of cargo", "2,000 kg of cargo"]
+}
+
 test "random use never breaks the page" with test_tabs {
   set_time_limit(3m)
   tab = open_tab("/")
