@@ -20,7 +20,7 @@ A number that's typed or pasted may have commas, either all in thousands (100,00
 
 The route and the table are saved in the browser. Each has its own Undo, which lasts until the page is reloaded or another tab changes it.
 
-"Restore the original" first puts your table by in the browser, even if it has faults. If the browser can't keep it, you're told and nothing changes. One table is kept, until the next Restore replaces it. While the original is in use, "Bring back my table" brings it back, after a reload or in another tab too, unless it can't be read. Each is one step of Undo, and Undo and Redo leave the put-by table alone. Neither overwrites what another tab has saved: Restore puts it by, and Bring back is refused.
+"Restore the original" first puts your table by in the browser, even if it has faults. If the browser can't keep it, you're told and nothing changes. One table is kept, until the next Restore replaces it. While the original is in use, "Bring back my table" brings it back, after a reload or in another tab too, unless it can't be read. Each is one step of Undo, and Undo and Redo leave the put-by table alone. Neither loses changes that another tab has saved.
 
 If a save can't be read, the page starts from the original table or the starting route, and says so at the top of both screens. Each notice stays, through reloads too, until you change what it names or press its Carry on. A tab that's already open goes on showing what it had.
 
@@ -54,6 +54,7 @@ These hold for every table and route that can be typed, of the plans and lines t
 - **The charts' loads are true plans.** Each point that's worked out for the diagram, each step of the costs and each temperature's bar is the fullest load for its conditions, which are inside the table.
 - **The diagram's line is never out by more than 1% of the most that the aircraft can carry,** and runs from the shortest route to the last kilometre that can be flown.
 - **Choosing an airport leaves the other end and the wind alone.**
+- **A table reads back exactly from the text that's saved or put by,** whatever its faults. Storing and fetching that text is only tested.
 - **Working out the two plans always ends, and never panics.**
 
 ### Where the proofs stop
@@ -66,7 +67,8 @@ These hold for every table and route that can be typed, of the plans and lines t
 ### Only tested
 
 - That the count of kilograms matches a continuous burn. On generated burn tables with sharp bends it's never short, and leaves about 2 kg over at most, plus 1 kg for each hour. Tests also compare it with Breguet's range equation, and fly plans forward in steps of seconds.
-- Reading commas and spaces in a number, and refusing what isn't one.
+- Reading commas and spaces in a number, and refusing what isn't one. Every placing of commas is tried, for up to ten digits.
+- That the original never stands in for a saved table or route without a notice, that Restore's table can be brought back, and that the route study says that the table is edited exactly when it is. Runs of edits, Restore, Bring back, Undo and reloads are compared with a model of those rules, in two tabs.
 - Which limit each stretch of the diagram is named for, and the words of the advice and the warnings.
 - All that the page shows, edits, undoes and saves. Page tests read the figures back, and compare them with sums done by hand or with site/src/model.tests. That's a plain planner in floating point, which shares only its types and the Sarus's table with the real one.
 
