@@ -11,18 +11,38 @@ It's written in Stet, whose pages are experimental, and it has only been tried i
 
 ## Using it
 
-Pick two airports, or one of the examples. That fills in rough figures for the distance, the summer temperatures, the elevations and the diversions. Type over any of them, and set the wind. Turn round swaps the two ends, and Undo takes back any change to the route.
+Pick two airports, or one of the examples. That fills in rough figures for the great-circle distance, the summer temperatures, the elevations and the diversions. Type over any of them, and set the wind. Turn round swaps the two ends, and Undo takes back any change to the route.
 
 - **Route study** has the seats and cargo each way, and a payload and range diagram that you can drag across. Below those are what each condition costs, the load at every temperature, the fuel part by part, and how close each limit is. Whenever the table differs from the original, it says so at the top.
 - **Aircraft table** has the weights, the runway table and the burn table. Change a cell, or paste from a spreadsheet. Each change can be undone. If a row changes while you're typing in it, as it can from another tab, you're told, and the row is left alone.
+- **Season** has the seats and cargo to sell over many days' weather. Its rules are below.
 
 A number that's typed or pasted may have commas, either all in thousands (100,000) or all Indian (1,00,000). Figures are shown in thousands.
 
-The route and the table are saved in the browser. Each has its own Undo, which lasts until the page is reloaded or another tab changes it.
+The route, the table and the season are saved in the browser. Each has its own Undo, which lasts until the page is reloaded or another tab changes it.
 
 "Restore the original" first puts your table by in the browser, even if it has faults. If the browser can't keep it, you're told and nothing changes. One table is kept, until the next Restore replaces it. While the original is in use, "Bring back my table" brings it back, after a reload or in another tab too, unless it can't be read. Each is one step of Undo, and Undo and Redo leave the put-by table alone. Neither loses changes that another tab has saved.
 
-If a save can't be read, the page starts from the original table or the starting route, and says so at the top of both screens. Each notice stays, through reloads too, until you change what it names or press its Carry on. A tab that's already open goes on showing what it had.
+If a save can't be read, the page starts from the original table, the starting route or an empty season, and says so at the top of every screen. Each notice stays, through reloads too, until you change what it names or press its Carry on. A tab that's already open goes on showing what it had.
+
+## The season
+
+Two rules always hold:
+
+- The load to sell can go on at least your share of all the days, and no fuller load can.
+- Each day's answer is the one that Route study gives for that day's weather at those airports.
+
+**The days.** Paste or type up to 2,000, one to a line and in any order: the date (2026-05-14), the temperature at each airport, and the wind from the first to the second, with tabs or spaces between. Blank lines are skipped, and so is the first other line if it has no digits. Each line that can't be read, or has an impossible or repeated date, gets a warning with its number.
+
+**Each day** takes the route's distance, elevations and diversions, and the current table. The route's own temperatures and wind play no part. A day outside the table has its warning, and no estimate either way. Picking a day opens Route study in its weather, as one step of the route's Undo. Download saves the days and their loads as CSV.
+
+**What to sell** is the fullest load, passengers first, that can go on your share of the days, which is a whole percentage from 50 to 100. It's given for all days, and for each calendar month with all years together. A day with no estimate, or that can't be flown, counts as one on which no load goes. A short day has an estimate but can't take the passengers. One that can't be flown is always short, and leaves everyone, even if that's nobody.
+
+**There are no figures** while a line, the share, the table, the distance, an elevation or a diversion is wrong, or there are too many days, or they're for other airports. Every reason is given.
+
+**Weather belongs to its airports.** Days that are put into an empty list are tied to From and To, in that order, and a list with only a heading is empty. Turn round leaves the columns as they are, under their airports' names. So does pasting over a list that has days. For any other pair, "Use them for this route" gives the first temperatures to From and the second to To.
+
+**The season's Undo** covers the days, their airports and the share. A paste is one step, and so is a run of keys in one line.
 
 ## Where the brief was silent
 
