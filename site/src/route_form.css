@@ -20,6 +20,7 @@ label { font-weight: 400 }
 
 input[type="range"] { width: 100%; margin: 0 0 0.2rem }
 input.heat { --primary: var(--takeoff); accent-color: var(--takeoff) }
+.hint { margin: -0.4rem 0 0.2rem; font-size: 0.75rem; color: var(--muted-foreground) }
 .ends { display: flex; justify-content: space-between; margin-top: -0.5rem; font-size: 0.75rem; color: var(--muted-foreground) }
 
 @media (min-width: 44rem) and (max-width: 68rem) {

@@ -15,6 +15,7 @@ pub view RouteForm() {
     <section>
       <NumberField field={:distance} label="Distance"/>
       <Slider field={:distance} step={10}/>
+      <p class="hint">"Airports fill in the great-circle distance. Airways are longer."</p>
       <NumberField field={:wind} label="Wind on the way out"/>
       <Slider field={:wind} step={5}/>
       <p class="ends" aria-hidden="true"><span>"− headwind"</span><span>"tailwind +"</span></p>

@@ -37,3 +37,8 @@ test "typed figures can be brought back after a slip of the airport" {
   tab.click("Undo on the route")
   expect (tab.value("Distance"), tab.value("Diversion from Thiruvananthapuram")) == ("2410", "520")
 }
+
+test "the form says beside Distance what kind of distance the airports fill in" {
+  expect open_tab("/").texts(css("section:has([aria-label=Distance]) .hint"))
+    == ["Airports fill in the great-circle distance. Airways are longer."]
+}
