@@ -67,6 +67,11 @@ pub fn study(sheet: Sheet, route: Route) -> Study {
   }
 
   checked = Aircraft.of(sheet) else return :faulty_sheet(aircraft.faults(sheet))
+  study_for(checked, route)
+}
+
+// For many routes with one table, which then only has to be checked once.
+pub fn study_for(checked: Aircraft, route: Route) -> Study {
   warnings = fields.filter_map(field => warning_for(checked, route, field))
   if not warnings.is_empty() { return :not_covered(warnings) }
   :estimated(leg_from(checked, route, :home), leg_from(checked, route, :away))
