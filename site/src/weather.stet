@@ -3,6 +3,7 @@ import json { Json }
 import ./aircraft { Aircraft }
 import ./airports { Airport }
 import ./days { Day }
+import ./plan { Load }
 import ./route { End, Route }
 import ./study { Leg, Study, study_for }
 
@@ -41,6 +42,14 @@ pub fn Answer.leg(self, start: End) -> read Leg? {
   :estimated(out, back) = @findings else return none
   if start == :home { out } else { back }
 }
+
+// The fullest load from one end. There's none if the day has no estimate, or can't be flown.
+pub fn Answer.load(self, start: End) -> Load? {
+  leg = try @leg(start)
+  if leg.outcome is :flies(made) { made.load } else { none }
+}
+
+pub fn Answer.has_estimate(self) -> Bool { @findings is :estimated(_, _) }
 
 pub fn answer(checked: Aircraft, route: Route, pair: Pair, day: Day) -> Answer {
   proved require pair.fits(route)

@@ -1,4 +1,3 @@
-import ./plan { Load }
 import ./samples { plain_sarus }
 import ./sheet { sarus }
 import ./summers { date }
@@ -8,10 +7,6 @@ const pair = Pair { first: :delhi, second: :trivandrum }
 
 fn third_of_june() -> Day {
   Day { date: date("2026-06-03"), first: 41, second: 44, wind: 100 }
-}
-
-fn load(answered: Answer, start: End) -> Load? {
-  if answered.leg(start)?.outcome is some(:flies(made)) { made.load } else { none }
 }
 
 test "days fit their own airports either way round, and no others" {
@@ -26,8 +21,8 @@ test "after Turn round, each airport keeps its temperature and the wind its dire
   expect (picked.home.temperature, picked.away.temperature, picked.wind) == ("44", "41", "-100")
 
   answered = answer(plain_sarus(), turned, pair, third_of_june())
-  expect load(answered, :home) == Load { passengers: 158, cargo: 24 }
-  expect load(answered, :away) == Load { passengers: 180, cargo: 39 }
+  expect answered.load(:home) == Load { passengers: 158, cargo: 24 }
+  expect answered.load(:away) == Load { passengers: 180, cargo: 39 }
 }
 
 test "a day's answer is Route study's, whatever the route's own weather is" (

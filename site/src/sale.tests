@@ -1,0 +1,116 @@
+import ./aircraft { Aircraft }
+import ./days { Day }
+import ./fuel { times }
+import ./limits { allowed_weights, weights_with }
+import ./route { Route }
+import ./samples { plain_sarus, sarus_with }
+import ./summers { nth_date, ten_days }
+import ./weather { Pair }
+
+fn answers_for(listed: [Day], distance: Int, checked: Aircraft) -> List<Answer> {
+  route = Route { ..Route.between(:delhi, :trivandrum, 0), distance: "{distance}" }
+  listed.map(day => weather.answer(checked, route, Pair.of(route), day))
+}
+
+fn answered(text: Str) -> List<Answer> {
+  :days(listed) = days.read_list(text) else panic("the list has a fault")
+  answers_for(listed, 2230, plain_sarus())
+}
+
+fn sells(passengers: Int, cargo: Int, short_days: Int = 0, left_behind: Int = 0) -> Sale? {
+  Sale { load: Load { passengers, cargo }, short_days, left_behind }
+}
+
+test "the ticket's ten days, by month with the years together, and in all" {
+  answers = answered(ten_days)
+  expect by_month(answers, 85) == [
+    Period { month: 5, days: 6, without_estimate: 0, out: sells(144, 74), back: sells(180, 2900) },
+    Period { month: 6, days: 4, without_estimate: 0, out: sells(155, 43), back: sells(158, 24) },
+  ]
+
+  expect sale(answers, :home, 85) == sells(155, 7, short_days: 1, left_behind: 11)
+  expect sale(answers, :away, 85) == sells(180, 2376, short_days: 1, left_behind: 22)
+}
+
+test "a part of a day counts as a whole one, and cargo breaks a tie in seats" {
+  answers = answered(ten_days)
+  expect sale(answers, :home, 80) == sells(155, 43, short_days: 1, left_behind: 11)
+  expect sale(answers, :home, 81) == sells(155, 7, short_days: 1, left_behind: 11)
+  expect sale(answers, :home, 100) == sells(144, 74)
+  expect sale(answers, :home, 50) == sells(174, 55, short_days: 5, left_behind: 95)
+}
+
+test "a day that can't be flown is short, even when no seats are sold" {
+  // There's room for 10 kg and no passenger, and the second day's headwind is too much.
+  listed = [0, -100].map(wind => Day { date: nth_date(-wind), first: 30, second: 30, wind })
+  answers = answers_for(listed, 4300, sarus_with(it => it.max_zero_fuel = 41_010))
+  expect sale(answers, :home, 50) == sells(0, 10, short_days: 1)
+}
+
+// The slow model, from the ticket's words. It weighs each load against each day's limits, and never
+// looks at a day's own load.
+fn goes(answer: Answer, start: End, passengers: Int, cargo: Int) -> Bool {
+  leg = answer.leg(start) else return false
+  (checked, flight) = (leg.aircraft, leg.flight)
+  payload = passengers * (checked.sheet.person + checked.sheet.bags) + cargo
+  weights_with(checked, times(checked, flight), payload)
+    .are_within(allowed_weights(checked, flight))
+}
+
+fn model(answers: [Answer], start: End, share: Int, checked: Aircraft) -> Sale? {
+  if not goes_often(answers, start, share, 0, 0) { return none }
+  var seats = 0, cargo = 0
+  while seats < checked.sheet.seats and goes_often(answers, start, share, seats + 1, 0) {
+    seats += 1
+  }
+
+  while cargo < checked.sheet.hold and goes_often(answers, start, share, seats, cargo + 1) {
+    cargo += 1
+  }
+
+  var short_days = 0, left_behind = 0
+  for answer in answers {
+    if answer.leg(start) is none or goes(answer, start, seats, 0) { continue }
+    var boarded = seats
+    while boarded > 0 and not goes(answer, start, boarded, 0) { boarded -= 1 }
+    short_days += 1
+    left_behind += seats - boarded
+  }
+
+  sells(seats, cargo, short_days: short_days, left_behind: left_behind)
+}
+
+fn goes_often(answers: [Answer], start: End, share: Int, passengers: Int, cargo: Int) -> Bool {
+  answers.count(answer => goes(answer, start, passengers, cargo)) * 100 >= share * answers.size
+}
+
+// Some of this is outside the table, and at the longer distances some can't be flown.
+data Sky { first: Int, second: Int, wind: Int }
+  where 34 <= first <= 52 and 34 <= second <= 50 and -205 <= wind <= 200
+
+data Skies { days: List<Sky> } where 1 <= days.size <= 12
+
+test "each month sells what the slow model does" (skies: Skies, share: Share, pick: u8) {
+  set_time_limit(2m)
+  checked = sarus_with(it => it.hold = [0, 30, 150][pick % 3])
+  listed = List.filled_by(skies.days.size, n => {
+    sky = skies.days[n]
+    Day {
+      date: nth_date(n % 3 * 365 + n * 5),
+      first: sky.first,
+      second: sky.second,
+      wind: sky.wind,
+    }
+  })
+
+  answers = answers_for(listed, [2230, 3600, 4300, 4400][pick % 4], checked)
+  months = by_month(answers, share)
+  expect months.sum(it => it.days) == answers.size
+  for found in months + [period(answers, none, share)] {
+    within = answers.filter(it => found.month is none or found.month == it.day.date.month)
+    expect found.days == within.size
+    expect found.without_estimate == within.count(it => it.day.first > 50 or it.day.wind < -200)
+    expect found.out == model(within, :home, share, checked)
+    expect found.back == model(within, :away, share, checked)
+  }
+}
