@@ -71,10 +71,14 @@ section.panel > header p { margin: 0; font-size: 0.85rem; color: var(--muted-for
 
 @media (max-width: 68rem) {
   .desk { grid-template-columns: minmax(0, 1fr) }
-  .desk[data-screen="aircraft"] .controls { order: 1 }
+  .desk:not([data-screen="route"]) .controls { order: 1 }
 }
 
 @media (max-width: 44rem) {
   .desk { padding-inline: 0.6rem }
   .pair { grid-template-columns: minmax(0, 1fr) }
+}
+
+@media (max-width: 25rem) {
+  .masthead [role="tab"] { padding-inline: 0.5rem; font-size: 0.85rem }
 }

@@ -11,6 +11,7 @@ import ./limits_panel { LimitsPanel }
 import ./method { Method }
 import ./notices { EditedNotice, UnreadNotices }
 import ./route_form { RouteForm }
+import ./season_screen { SeasonScreen }
 import ./sheet_editor { SheetEditor }
 import ./study { Leg }
 import ./what_if_panels { CostsPanel, HeatPanel }
@@ -19,6 +20,7 @@ import ./words
 table Screen | label: Str {
   route      | "Route study"
   aircraft   | "Aircraft table"
+  season     | "Season"
 }
 
 var screen = Screen.route
@@ -41,7 +43,9 @@ view Page() {
   </header>
   <main class="desk" data-screen={@screen}>
     <UnreadNotices/>
-    if @screen == :route and desk.is_sheet_edited { <EditedNotice on.open={@screen = :aircraft}/> }
+    if @screen != :aircraft and desk.is_sheet_edited {
+      <EditedNotice on.open={@screen = :aircraft}/>
+    }
     <div class="controls">
       if @screen == :route { <Effect/> }
       <RouteForm/>
@@ -50,6 +54,7 @@ view Page() {
       match @screen {
         :route => <Findings/>
         :aircraft => <SheetEditor/>
+        :season => <SeasonScreen/>
       }
     </tabs.Panel>
   </main>

@@ -158,7 +158,7 @@ pub fn accept_original_sheet() {
 }
 
 // Removing works even if storage is full. If there's room, the text goes where a slot would put it.
-fn clear_unread(key: Str) {
+pub fn clear_unread(key: Str) {
   text = Storage.get(:local, key)
   if Storage.set(:local, key, none) { _ = Storage.set(:local, "{key}.unread", text) }
 }

@@ -1,6 +1,8 @@
-// What the planner has to know about the table and the route before she reads any result.
+// What the planner has to know about the table, the route and the season before she reads any
+// result.
 import icons { Icon }
 import ./desk
+import ./season_desk
 
 pub view UnreadNotices() {
   // The change that ends the table's notice may be made by the first half of a double click. So its
@@ -24,6 +26,11 @@ pub view UnreadNotices() {
   if desk.is_route_unread {
     <Unread data-save="route" on.accept={desk.accept_starting_route()}>
       "Your saved route couldn't be read, so this is the starting one."
+    </Unread>
+  }
+  if season_desk.is_unread {
+    <Unread data-save="season" on.accept={season_desk.accept_empty()}>
+      "Your saved season couldn't be read, so it's empty."
     </Unread>
   }
 }

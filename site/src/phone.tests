@@ -19,6 +19,13 @@ test "both screens fit a phone" {
   expect not tab.overflows_horizontally(css("html"))
 }
 
+test "all three tabs show whole on the smallest phone" {
+  tab = open_phone()
+  tab.resize(320, 640)
+  expect not tab.overflows_horizontally(css("[role=tablist]"))
+  expect not tab.overflows_horizontally(css("html"))
+}
+
 test "on a phone, the answer stays in view while the form is used" {
   tab = open_phone()
   tab.scroll_by(css("html"), 0.0, 400.0)

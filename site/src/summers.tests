@@ -24,5 +24,7 @@ pub fn nth_date(n: Int) -> time.Date {
 
 // Days on end from 1 January 2021, no two with the same weather.
 pub fn many_days(count: Size) -> Text {
-  List.filled_by(count, n => "{nth_date(n)}\t{28 + n % 23}\t{25 + n % 19}\t{n * 37 % 201 - 100}").join("\n")
+  List
+    .filled_by(count, n => "{nth_date(n)}\t{28 + n % 23}\t{25 + n % 19}\t{n * 37 % 201 - 100}")
+    .join("\n")
 }
