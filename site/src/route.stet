@@ -57,6 +57,11 @@ pub fn Route.stop(self, end: End) -> edit Stop {
   if end == :home { @home } else { @away }
 }
 
+// The name of the direction that starts at one end.
+pub fn Route.direction(self, start: End) -> Text {
+  "{@stop(start).airport.code} → {@stop(start.other()).airport.code}"
+}
+
 pub fn Route.text(self, field: Field) -> edit Text {
   match field {
     :distance => @distance

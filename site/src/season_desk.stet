@@ -41,6 +41,17 @@ pub fn enter_list(list: Str) -> Bool {
   true
 }
 
+pub fn enter_share(share: Str) {
+  @saved.read_again()
+  write(:share, Season { ..@season, share })
+}
+
+pub fn use_for_route() {
+  @saved.read_again()
+  end_stroke()
+  write(none, @season.used_for(desk.route))
+}
+
 fn write(place: Place?, newer: Season) {
   if @stroke is none or @stroke?.place != place {
     end_stroke()

@@ -26,3 +26,14 @@ pub fn add_line(tab: BrowserTab, line: Str) {
 }
 
 pub fn headings(tab: BrowserTab) -> List<Text> { tab.texts(css(".headings li")) }
+
+pub fn set_share(tab: BrowserTab, typed: Str) { tab.type("Share of days", typed) }
+
+pub fn reasons(tab: BrowserTab) -> List<Text> { tab.texts(css(".no-figures .reason")) }
+
+// What's to sell in one direction, such as "DEL → TRV", for all days and then for each month.
+pub fn sales(tab: BrowserTab, direction: Str) -> List<Text> {
+  tab.texts(css(".sale[data-direction='{direction}']")).map(text => text.words().list().join(" "))
+}
+
+pub fn has_figures(tab: BrowserTab) -> Bool { tab.count(css("[data-direction]")) > 0 }

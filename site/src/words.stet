@@ -1,5 +1,6 @@
 // How the page words its figures and its warnings.
 import ./aircraft { Fault, Rule, coldest, hottest, thirstiest }
+import ./days { ListFault, Slip, most_days }
 import ./flight { Condition }
 import ./route { Field, Route, condition_of }
 import ./sheet { heaviest }
@@ -69,5 +70,22 @@ fn broken_rule(rule: Rule) -> Text {
     :runway_in_range => "The runway table takes {number(coldest)} to {hottest} °C, and weights of 0 to {kg(heaviest)}."
     :runway_in_order => "Each row of the runway table has to be hotter than the last."
     :runway_falls => "A hotter or higher runway can't allow a heavier takeoff."
+  }
+}
+
+pub fn list_fault(found: ListFault) -> Text {
+  match found {
+    :in_line(line, slip) => "Line {line}{slip_in_line(slip)}"
+    :too_many(days) => "There are {number(days)} days, but the most is {number(most_days)}."
+  }
+}
+
+fn slip_in_line(slip: Slip) -> Text {
+  match slip {
+    :wrong_count(count) =>
+      " needs a date, two temperatures and a wind, but has {count.with_noun("entry", "entries")}."
+    :not_a_date(cell) => ": “{cell}” isn't a real date in the form 2026-05-14."
+    :not_a_number(cell) => ": “{cell}” isn't a whole number."
+    :repeated(date, first_line) => " repeats {date}, which is on line {first_line}."
   }
 }
