@@ -25,8 +25,14 @@ table Screen | label: Str {
 
 var screen = Screen.route
 
+// The day that was picked may have been far down the page.
+fn open_route_study() {
+  @screen = :route
+  Window.scroll_to("top")
+}
+
 view Page() {
-  <header class="masthead">
+  <header class="masthead" id="top">
     <hgroup>
       <h1>"Passengers " <i>"or"</i> " Fuel"</h1>
       <p>"What distance, wind and a hot runway leave for the Sarus 180 to carry"</p>
@@ -54,7 +60,7 @@ view Page() {
       match @screen {
         :route => <Findings/>
         :aircraft => <SheetEditor/>
-        :season => <SeasonScreen/>
+        :season => <SeasonScreen on.pick={open_route_study()}/>
       }
     </tabs.Panel>
   </main>

@@ -37,3 +37,8 @@ pub fn sales(tab: BrowserTab, direction: Str) -> List<Text> {
 }
 
 pub fn has_figures(tab: BrowserTab) -> Bool { tab.count(css("[data-direction]")) > 0 }
+
+// Each day's load in one direction, as far as the table's page goes.
+pub fn loads(tab: BrowserTab, direction: Str) -> List<Text> {
+  tab.texts(css(".load[data-direction='{direction}'] p"))
+}
