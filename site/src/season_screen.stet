@@ -5,6 +5,7 @@ import ./days { Day }
 import ./desk
 import ./sale_panel { SalePanel }
 import ./season
+import ./season_chart { SeasonChart }
 import ./season_desk
 import ./weather { Pair, in_weather }
 
@@ -21,6 +22,7 @@ pub view SeasonScreen(on.pick) {
   <DayList/>
   <SalePanel outlook={@outlook}/>
   if @outlook is :figured(figures) {
+    <SeasonChart figures={figures} on.pick={pick(figures.airports, value)}/>
     <DayTable figures={figures} on.pick={pick(figures.airports, value)}/>
   }
 }
