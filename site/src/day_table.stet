@@ -1,5 +1,7 @@
 // Each day's weather, and its load each way.
+import browser
 import fields
+import icons { Icon }
 import markup
 import extra/data_table
 import ./days { Day }
@@ -7,6 +9,7 @@ import ./desk
 import ./limits { Limit }
 import ./route { End }
 import ./season { Figures }
+import ./season_csv
 import ./verdict
 import ./weather { Answer }
 import ./words { kg, number }
@@ -44,6 +47,7 @@ pub view DayTable(figures: Figures, on.pick: Day) {
         <h2>"Each day"</h2>
         <p>"Pick a date to open Route study in that day's weather."</p>
       </hgroup>
+      <button on.click={download(figures)}><Icon name={icons.download}/>"Download"</button>
     </header>
     <data_table.Table table={@lines} label="Each day's loads">
       view cell(line, field) {
@@ -59,6 +63,11 @@ pub view DayTable(figures: Figures, on.pick: Day) {
     </data_table.Table>
     <data_table.Footer table={@lines}/>
   </section>
+}
+
+fn download(figures: Figures) {
+  text = season_csv.text(figures, desk.route)
+  Files.download(File([text], season_csv.file_name(desk.route), type: "text/csv"))
 }
 
 fn line_for(answer: Answer, position: Int) -> Line {
