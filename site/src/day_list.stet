@@ -4,6 +4,7 @@ import extra/code_view
 import widgets/toasts
 import ./days { most_days }
 import ./desk
+import ./invented
 import ./season_desk
 import ./weather { Pair }
 import ./words
@@ -63,14 +64,15 @@ pub view DayList() {
       on.input={enter(value)}
     />
     <p class="keys wide-only">"Tab types a tab here. To move on, press Escape first."</p>
-    if season_desk.season.airports is none { <Explanation/> }
+    if season_desk.season.airports is none { <Explanation on.example={enter(invented.summer(@airports))}/> }
   </section>
 }
 
-view Explanation() {
+view Explanation(on.example) {
   <div class="explanation">
     <p>
       "Find out how many seats you can sell for a whole season. Paste or type up to {words.number(most_days)} days, one to a line and in any order, with tabs or spaces between the four columns. A headwind is negative."
     </p>
+    <button class="primary" on.click={on.example()}>"Try an invented summer"</button>
   </div>
 }
