@@ -16,17 +16,20 @@ h3 .line-key::before { width: 1.3rem; height: 0.3rem; border-top: 2px solid var(
 .rule span { position: absolute; right: calc(100% + 0.4rem); translate: 0 -55% }
 .sold { z-index: 1; border-top: 2px solid var(--foreground); translate: 0 50% }
 
-/* A bar is never too thin to see or pick, so a long season scrolls sideways. */
+/* A bar is never too thin to see, so a long season scrolls sideways. */
 .runs { position: relative; display: flex; overflow-x: auto }
 .run { flex: 0 0 0; min-width: max-content }
-.run small { display: block; padding: 0.1rem 0.3rem 0.3rem; border-left: 1px solid var(--input); font-size: inherit }
+.month { container-type: inline-size; height: 1.5rem; border-left: 1px solid var(--input) }
+.month small { padding-left: 0.25rem; font-size: inherit; white-space: nowrap }
+@container (max-width: 3.7rem) { .month small { display: none } }
 .days { display: flex; height: var(--height) }
-.day { display: flex; flex: 1; align-items: end; min-width: 6px; cursor: pointer }
-.day i { flex: 1; margin-inline: max(0.5px, 0.05rem); background: var(--key) }
+.day { display: flex; flex: 1; align-items: end; min-width: 4px; cursor: pointer }
+.day i { flex: 1; margin-inline: 8%; background: var(--key) }
 .day:is([data-mark="grounded"], [data-mark="no_estimate"]) { background: var(--key) }
 .day:hover { background-color: var(--secondary) }
 .day[data-mark="enough"]:hover i { background: var(--passengers) }
 
-@media (pointer: coarse) {
-  .day { min-width: 12px }
+/* A phone still shows a whole summer, and the table's dates are easier to tap. */
+@media (max-width: 44rem) {
+  .day { min-width: 2px }
 }

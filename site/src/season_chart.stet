@@ -55,7 +55,9 @@ pub view SeasonChart(figures: Figures, on.pick: Day) {
     <header>
       <hgroup>
         <h2>"Seats, day by day"</h2>
-        <p>"The line is what to sell over all days. Pick a bar to open that day in Route study."</p>
+        <p>
+          "The line is what to sell over all days. Pick a bar to open that day in Route study. A long season scrolls sideways."
+        </p>
       </hgroup>
       <p class="row">
         for mark in Mark.all { <span class="key" data-mark={mark}>{mark.label}</span> }
@@ -106,7 +108,7 @@ view Chart(figures: Figures, start: End, on.pick: Int) {
                 </div>
               }
             </div>
-            <small>{run.name}</small>
+            <div class="month"><small>{run.name}</small></div>
           </div>
         }
       </div>
