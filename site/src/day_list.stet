@@ -64,7 +64,9 @@ pub view DayList() {
       on.input={enter(value)}
     />
     <p class="keys wide-only">"Tab types a tab here. To move on, press Escape first."</p>
-    if season_desk.season.airports is none { <Explanation on.example={enter(invented.summer(@airports))}/> }
+    if season_desk.season.airports is none {
+      <Explanation on.example={enter(invented.summer(@airports))}/>
+    }
   </section>
 }
 

@@ -62,8 +62,21 @@ fn read_number(cell: Str) -> Int { whole_number(cell) else fail Slip.not_a_numbe
 
 // The days come in date order.
 pub fn read_list(text: Str) -> Listing {
+  claim if result is :days(listed) {
+    listed.size == lines_with_days(text).size <= 2000
+      and every i in 1..listed.size { listed[i - 1].date < listed[i].date }
+  }
+
+  claim if result is :faulty(found) { not found.is_empty() }
+
   var days = List<Day>(), faults = List<ListFault>(), line_of = Map<time.Date, Int>()
-  for line in lines_with_days(text) {
+  for at, line in lines_with_days(text) {
+    invariant days.size + faults.size == at
+    invariant every day in days { line_of.has(day.date) }
+    invariant every j, later in days {
+      every i in 0..j { days[i].date != later.date }
+    }
+
     day = read_day(line.text) catch slip {
       faults.push(:in_line(line.number, slip))
       continue

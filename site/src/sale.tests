@@ -49,7 +49,7 @@ test "a day that can't be flown is short, even when no seats are sold" {
 
 // The slow model, from the ticket's words. It weighs each load against each day's limits, and never
 // looks at a day's own load.
-fn goes(answer: Answer, start: End, passengers: Int, cargo: Int) -> Bool {
+fn fits(answer: Answer, start: End, passengers: Int, cargo: Int) -> Bool {
   leg = answer.leg(start) else return false
   (checked, flight) = (leg.aircraft, leg.flight)
   payload = passengers * (checked.sheet.person + checked.sheet.bags) + cargo
@@ -58,21 +58,21 @@ fn goes(answer: Answer, start: End, passengers: Int, cargo: Int) -> Bool {
 }
 
 fn model(answers: [Answer], start: End, share: Int, checked: Aircraft) -> Sale? {
-  if not goes_often(answers, start, share, 0, 0) { return none }
+  if not fits_often(answers, start, share, 0, 0) { return none }
   var seats = 0, cargo = 0
-  while seats < checked.sheet.seats and goes_often(answers, start, share, seats + 1, 0) {
+  while seats < checked.sheet.seats and fits_often(answers, start, share, seats + 1, 0) {
     seats += 1
   }
 
-  while cargo < checked.sheet.hold and goes_often(answers, start, share, seats, cargo + 1) {
+  while cargo < checked.sheet.hold and fits_often(answers, start, share, seats, cargo + 1) {
     cargo += 1
   }
 
   var short_days = 0, left_behind = 0
   for answer in answers {
-    if answer.leg(start) is none or goes(answer, start, seats, 0) { continue }
+    if answer.leg(start) is none or fits(answer, start, seats, 0) { continue }
     var boarded = seats
-    while boarded > 0 and not goes(answer, start, boarded, 0) { boarded -= 1 }
+    while boarded > 0 and not fits(answer, start, boarded, 0) { boarded -= 1 }
     short_days += 1
     left_behind += seats - boarded
   }
@@ -80,8 +80,8 @@ fn model(answers: [Answer], start: End, share: Int, checked: Aircraft) -> Sale? 
   sells(seats, cargo, short_days: short_days, left_behind: left_behind)
 }
 
-fn goes_often(answers: [Answer], start: End, share: Int, passengers: Int, cargo: Int) -> Bool {
-  answers.count(answer => goes(answer, start, passengers, cargo)) * 100 >= share * answers.size
+fn fits_often(answers: [Answer], start: End, share: Int, passengers: Int, cargo: Int) -> Bool {
+  answers.count(answer => fits(answer, start, passengers, cargo)) * 100 >= share * answers.size
 }
 
 // Some of this is outside the table, and at the longer distances some can't be flown.

@@ -4,9 +4,10 @@ import ./aircraft { Aircraft, Fault }
 import ./days { ListFault, read_list }
 import ./route { Field, Route, whole_number }
 import ./sale { Period, Share }
+import ./sale_laws { are_the_months, sums_up }
 import ./sheet { Sheet }
-import ./study { Warning, warning_for }
-import ./weather { Answer, Pair }
+import ./study { Warning, study, warning_for }
+import ./weather { Answer, Pair, has_its_own_weather, in_weather }
 
 // `airports` are those that the days are for.
 pub data Season { list: Text, airports: Pair?, share: Text }
@@ -36,13 +37,7 @@ pub type Obstacle =
   | in_list(ListFault)
 
 // The answers are in date order.
-pub data Figures {
-  airports: Pair,
-  share: Share,
-  answers: List<Answer>,
-  months: List<Period>,
-  all_days: Period,
-}
+pub data Figures { airports: Pair, answers: List<Answer>, months: List<Period>, all_days: Period }
 
 pub type Outlook = no_days | blocked(List<Obstacle>) | figured(Figures)
 
@@ -52,6 +47,29 @@ const fixed_fields: List<Field> = [
 ]
 
 pub fn outlook(sheet: Sheet, route: Route, season: Season) -> Outlook {
+  claim (result is :figured(_)) == is_ready(sheet, route, season)
+  claim if result is :blocked(reasons) { not reasons.is_empty() }
+  claim if result is :no_days { days.is_empty(season.list) }
+
+  // Every day is there, with Route study's answer for its weather at its airports.
+  claim if result is :figured(figures) {
+    season.airports == figures.airports
+      and figures.airports.fits(route)
+      and read_list(season.list) is :days(all)
+      and figures.answers.map(answer => answer.day) == all
+      and every answer in figures.answers {
+        answer.findings == study(sheet, in_weather(route, figures.airports, answer.day))
+          and has_its_own_weather(answer, figures.airports)
+      }
+  }
+
+  // The load to sell can go on her share of the days, and no fuller load can.
+  claim if result is :figured(figures) {
+    whole_number(season.share) is some(typed)
+      and sums_up(figures.all_days, figures.answers, typed)
+      and are_the_months(figures.months, figures.answers, typed)
+  }
+
   (checked, share, listing) = (Aircraft.of(sheet), read_share(season.share), read_list(season.list))
   var obstacles = List<Obstacle>()
   if season.airports is some(pair) and not pair.fits(route) {
@@ -71,11 +89,22 @@ pub fn outlook(sheet: Sheet, route: Route, season: Season) -> Outlook {
   answers = listed.map(day => weather.answer(flown, route, airports, day))
   :figured(Figures {
     airports,
-    share: percent,
     months: sale.by_month(answers, percent),
     all_days: sale.period(answers, none, percent),
     answers,
   })
+}
+
+spec fn is_ready(sheet: Sheet, route: Route, season: Season) -> Bool {
+  season.airports is some(pair)
+    and pair.fits(route)
+    and whole_number(season.share) is some(share)
+    and 50 <= share <= 100
+    and read_list(season.list) is :days(_)
+    and Aircraft.of(sheet) is some(checked)
+    and every field: Field {
+      field is :wind | :temperature(_) or warning_for(checked, route, field) is none
+    }
 }
 
 fn route_obstacles(sheet: Sheet, checked: Aircraft?, route: Route) -> List<Obstacle> {

@@ -4,7 +4,8 @@ import ./aircraft { Aircraft }
 import ./airports { Airport }
 import ./days { Day }
 import ./plan { Load }
-import ./route { End, Route }
+import ./route { End, Route, Stop, a_written_number_reads_back, whole_number }
+import ./sale_laws { uses }
 import ./study { Leg, Study, study_for }
 
 // The airports that a list's two columns of temperatures are for.
@@ -24,15 +25,58 @@ pub fn Pair.fits(self, route: Route) -> Bool {
 // The route, with the day's temperatures and wind in place of its own.
 pub fn in_weather(route: Route, pair: Pair, day: Day) -> Route {
   proved require pair.fits(route)
+  claim result == Route {
+    ..route,
+    home: Stop { ..route.home, temperature: result.home.temperature },
+    away: Stop { ..route.away, temperature: result.away.temperature },
+    wind: result.wind,
+  }
+
+  claim if route.home.airport == pair.first {
+    result.home.temperature == "{day.first}"
+      and result.away.temperature == "{day.second}"
+      and result.wind == "{day.wind}"
+  } else {
+    result.home.temperature == "{day.second}"
+      and result.away.temperature == "{day.first}"
+      and (not is_readable(day) or result.wind == "{-day.wind}")
+  }
+
+  proof written_numbers_read_back(day)
 
   is_turned = route.home.airport != pair.first
-  var changed = copy route
-  if is_turned { changed.turn_round() }
-  changed.home.temperature = "{day.first}"
-  changed.away.temperature = "{day.second}"
-  changed.wind = "{day.wind}"
+  (first, second) = if is_turned { (route.away, route.home) } else { (route.home, route.away) }
+  var changed = Route {
+    home: Stop { ..first, temperature: "{day.first}" },
+    away: Stop { ..second, temperature: "{day.second}" },
+    distance: route.distance,
+    wind: "{day.wind}",
+  }
+
   if is_turned { changed.turn_round() }
   changed
+}
+
+// That's as far as it's proved that a number which is written in a field reads back.
+spec fn is_readable(day: Day) -> Bool {
+  day.first.abs() <= 1_000_000 and day.second.abs() <= 1_000_000 and day.wind.abs() <= 1_000_000
+}
+
+proof fn written_numbers_read_back(day: Day) {
+  spec against = -day.wind
+  claim if is_readable(day) {
+    whole_number("{day.first}") == day.first
+      and whole_number("{day.second}") == day.second
+      and whole_number("{day.wind}") == day.wind
+      and whole_number("{against}") == against
+  }
+
+  if is_readable(day) {
+    a_written_number_reads_back(day.first)
+    a_written_number_reads_back(day.second)
+    a_written_number_reads_back(day.wind)
+    a_written_number_reads_back(against)
+  }
 }
 
 pub data Answer { day: Day, findings: Study }
@@ -53,6 +97,28 @@ pub fn Answer.has_estimate(self) -> Bool { @findings is :estimated(_, _) }
 
 pub fn answer(checked: Aircraft, route: Route, pair: Pair, day: Day) -> Answer {
   proved require pair.fits(route)
+  claim result.day == day and has_its_own_weather(result, pair)
+  claim uses(result, checked.sheet)
 
+  proof written_numbers_read_back(day)
   Answer { day, findings: study_for(checked, in_weather(route, pair, day)) }
+}
+
+// No flight takes off in the other airport's heat, or with the wind the wrong way round.
+pub spec fn has_its_own_weather(answered: Answer, pair: Pair) -> Bool {
+  day = answered.day
+  every start: End {
+    if is_readable(day) and pair.first != pair.second and answered.leg(start) is some(leg) {
+      if leg.from == pair.first {
+        leg.to == pair.second
+          and leg.runway.temperature == day.first
+          and leg.flight.tailwind == day.wind
+      } else {
+        leg.from == pair.second
+          and leg.to == pair.first
+          and leg.runway.temperature == day.second
+          and leg.flight.tailwind == -day.wind
+      }
+    }
+  }
 }
