@@ -3,8 +3,8 @@ import time { Month }
 import ./plan { Load }
 import ./route { End }
 import ./sale_laws {
-  are_the_months, goes, is_a_month, is_sale, is_short, seats_decide, sums_up, days_it_goes,
-  is_fuller, is_load_to_sell, it_goes_on_days_as_full, it_goes_on_no_other_day, share_a_table,
+  are_the_months, days_it_goes, goes, is_a_month, is_fuller, is_load_to_sell, is_sale, is_short,
+  it_goes_on_days_as_full, it_goes_on_no_other_day, seats_decide, share_a_table, sums_up,
 }
 import ./weather { Answer }
 
@@ -46,7 +46,6 @@ fn nth_fullest(loads: [Load], n: Int) -> Load {
   } by {
     // Only those after it can be as full as a fuller load.
     count_join(sorted[..at + 1], sorted[at + 1..], load => not is_fuller(more, load))
-    count_range(sorted[..at + 1], load => not is_fuller(more, load))
   }
 
   sorted[at]

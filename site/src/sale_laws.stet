@@ -159,10 +159,8 @@ proof fn nothing_fuller_goes(leg: Leg, passengers: Int, cargo: Int) {
 
   each_weighs = leg.aircraft.sheet.person + leg.aircraft.sheet.bags
   weight = passengers * each_weighs + cargo
-  lighter_flies(leg, 0, weight)
   if leg.outcome is :flies(made) {
     lighter_flies(leg, (made.load.passengers + 1) * each_weighs, weight)
-    lighter_flies(leg, made.payload + 1, weight)
   }
 }
 

@@ -72,6 +72,7 @@ proof fn written_numbers_read_back(day: Day) {
   }
 
   if is_readable(day) {
+    // Each temperature is written once, and the wind again if the route is turned round.
     a_written_number_reads_back(day.first)
     a_written_number_reads_back(day.second)
     a_written_number_reads_back(day.wind)
