@@ -46,9 +46,10 @@ pub fn enter_share(share: Str) {
   write(:share, Season { ..@season, share })
 }
 
+// If another tab has saved other days than those on show, they keep their airports.
 pub fn use_for_route() {
-  @saved.read_again()
-  end_stroke()
+  shown = copy @season
+  if newest() != shown { return }
   write(none, @season.used_for(desk.route))
 }
 

@@ -84,6 +84,15 @@ test "neither Undo nor a key erases days that another tab has saved" {
   if news != :after_failed_save { expect tab.value("Days") == "2026-04-01 38 33 0" }
 }
 
+test "days that another tab has saved unseen aren't moved to this route's airports" {
+  tab = open_ten_days()
+  tab.type("To", "Mumbai")
+  tab.store(:local, season_key, theirs(), is_heard: false)
+  tab.click("Use them for this route")
+  expect tab.stored(:local, season_key) == theirs()
+  expect tab.is_visible("These days are for Jaipur and Kochi.")
+}
+
 test "a damaged season is empty, and has a notice on all three screens" {
   set_time_limit(2m)
   tab = open_ten_days()
