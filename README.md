@@ -34,7 +34,7 @@ Two rules always hold:
 
 **The days.** Paste or type up to 2,000, one to a line and in any order: the date (2026-05-14), the temperature at each airport, and the wind from the first to the second, with tabs or spaces between. Blank lines are skipped, and so is the first other line if it has no digits. Each line that can't be read, or has an impossible or repeated date, gets a warning with its number.
 
-**Each day** takes the route's distance, elevations and diversions, and the current table. The route's own temperatures and wind play no part. A day outside the table has its warning, and no estimate either way. Picking a day opens Route study in its weather, as one step of the route's Undo. Download saves the days and their loads as CSV.
+**Each day** takes the route's distance, elevations and diversions, and the current table. The route's own temperatures and wind play no part. A day outside the table has its warning, and no estimate either way. The chart's line and its short days are those for all days together. Picking a day opens Route study in its weather, as one step of the route's Undo. Download saves the days, their loads and their warnings as CSV, in date order.
 
 **What to sell** is the fullest load, passengers first, that can go on your share of the days, which is a whole percentage from 50 to 100. It's given for all days, and for each calendar month with all years together. A day with no estimate, or that can't be flown, counts as one on which no load goes. A short day has an estimate but can't take the passengers. One that can't be flown is always short, and leaves everyone, even if that's nobody.
 
@@ -42,7 +42,7 @@ Two rules always hold:
 
 **Weather belongs to its airports.** Days that are put into an empty list are tied to From and To, in that order, and a list with only a heading is empty. Turn round leaves the columns as they are, under their airports' names. So does pasting over a list that has days. For any other pair, "Use them for this route" gives the first temperatures to From and the second to To.
 
-**The season's Undo** covers the days, their airports and the share. A paste is one step, and so is a run of keys in one line.
+**The season's Undo** covers the days, their airports and the share. A paste is one step, and so is a run of keys in one line. If another tab has changed the days and this one hasn't heard, typing here leaves them alone and says so.
 
 ## Where the brief was silent
 
@@ -58,7 +58,7 @@ Two rules always hold:
 
 ### Proved
 
-These hold for every table and route that can be typed, of the plans and lines that the page is handed. The main claims are in site/src/promises.stet, readings.stet, study.stet and envelope.stet.
+These hold for every table and route that can be typed, of the plans and lines that the page is handed. The main claims are in site/src/promises.stet, readings.stet, study.stet, envelope.stet, season.stet and sale_laws.stet.
 
 - **Each direction is the one that was typed.** It has the typed table and distance, the wind with its own sign, its own end's runway and the far end's diversion.
 - **No plan is over a limit:** the takeoff weight, what the runway allows, the landing weight, the zero-fuel weight or the tanks' capacity.
@@ -73,6 +73,11 @@ These hold for every table and route that can be typed, of the plans and lines t
 - **Worse conditions never carry more:** a longer route or diversion, a stronger headwind, or a hotter or higher runway.
 - **The charts' loads are true plans.** Each point that's worked out for the diagram, each step of the costs and each temperature's bar is the fullest load for its conditions, which are inside the table.
 - **The diagram's line is never out by more than 1% of the most that the aircraft can carry,** and runs from the shortest route to the last kilometre that can be flown.
+- **The load to sell can go on at least your share of the days, and no fuller load can,** for all days and for each month that has days. That's judged by each day's limits, with every day in the count. There's no figure only if no load can.
+- **The counts beside it are right:** the days, those with no estimate, the short days and the passengers that they leave behind.
+- **Each day that's read has Route study's answer** for the route in that day's weather. No flight gets the other airport's temperature, or the wind the wrong way round, for numbers up to a million.
+- **A season has figures exactly when** its list is accepted and has days, they're for the route's airports, the share is from 50 to 100, and the table and all of the route but its weather are right.
+- **An accepted list has a day for each line that isn't skipped,** and at most 2,000, in date order with no date twice. Which lines are skipped, how each is read, and that every good list is accepted, are only tested.
 - **Choosing an airport leaves the other end and the wind alone.**
 - **A table reads back exactly from the text that's saved or put by,** whatever its faults. Storing and fetching that text is only tested.
 - **Working out the two plans always ends, and never panics.**
@@ -82,17 +87,19 @@ These hold for every table and route that can be typed, of the plans and lines t
 - They count fuel in whole kilograms, each burned at the rate for its heaviest moment. "Could go" and "would break" go by that count. It asks for a few kilograms more than a continuous burn does. On the Sarus that can cost one seat. Where the tanks bind and the burn table is nearly level it can cost dozens, since a kilogram of fuel is then worth a seat or more.
 - Past its last row the burn table is taken to be level. No plan flies there, but a load that's too heavy to take off is judged that way against the other limits.
 - They start from the number that's read from each field. Of that reading, it's only proved that plain digits, with or without a minus, give their own number, up to a million.
-- They end before anything is drawn. For the charts' sums, they don't rule out a panic.
+- They end before anything is drawn. For the charts' sums and the season's, they don't rule out a panic.
 
 ### Only tested
 
 - That the count of kilograms matches a continuous burn. On generated burn tables with sharp bends it's never short, and leaves about 2 kg over at most, plus 1 kg for each hour. Tests also compare it with Breguet's range equation, and fly plans forward in steps of seconds.
 - Reading commas and spaces in a number, and refusing what isn't one. Every placing of commas is tried, for up to ten digits.
 - That the original never stands in for a saved table or route without a notice, that Restore's table can be brought back, and that the route study says that the table is edited exactly when it is. Runs of edits, Restore, Bring back, Undo and reloads are compared with a model of those rules, in two tabs.
+- Which airports the days are tied to, and whether those are the route's. Every pair of airports is tried.
+- The season's saving, Undo and notice, in one tab and two, and its chart, its download and picking a day. What to sell is also compared with a slow model in site/src/sale.tests, which weighs each load against each day's limits.
 - Which limit each stretch of the diagram is named for, and the words of the advice and the warnings.
 - All that the page shows, edits, undoes and saves. Page tests read the figures back, and compare them with sums done by hand or with site/src/model.tests. That's a plain planner in floating point, which shares only its types and the Sarus's table with the real one.
 
-No rule is left to a check at run time.
+One rule is checked at run time: a season has airports exactly when its list isn't empty. A save that breaks it can't be read.
 
 ## The code
 
@@ -104,7 +111,8 @@ It's all in site/src, with each file's tests and styles beside it.
 | One flight | flight, burn, endurance, fuel, limits, plan |
 | What's proved of it | promises, readings, and the files that end in _laws |
 | The route | airports, route, study, envelope, what_if |
-| The state | desk |
+| The season | days, weather, sale, season, season_csv, invented |
+| The state | desk, season_desk, typing |
 | The views | app, and the files that it imports |
 
-The page uses Stet's look, tabs, toasts, tooltips, icons, undo, and data table with its grid. It leaves out the combobox, since a plain select is enough for sixteen airports, and the dialog, since changes are undone and not confirmed. The charts are drawn by hand, since there's no part for those here.
+The page uses Stet's look, tabs, toasts, tooltips, icons, undo, data table with its grid, and code field, which numbers the lines of days. Those are text and not a grid, since a wrong line has to stay as it was pasted. It leaves out the combobox, since a plain select is enough for sixteen airports, and the dialog, since changes are undone and not confirmed. The charts are drawn by hand, since there's no part for those here.
