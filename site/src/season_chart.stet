@@ -13,7 +13,7 @@ import ./words { number }
 table Mark    | label: Str {
   enough      | "Seats that day"
   short       | "Short day"
-  grounded    | "Can't be flown"
+  grounded    | "Short, and can't be flown"
   no_estimate | "No estimate"
 }
 
