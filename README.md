@@ -9,6 +9,10 @@ It's written in Stet, whose pages are experimental, and it has only been tried i
     stet test --thorough --scripts      # runs the tests, some of them in Chromium
     stet release                        # writes the site to site/dist
 
+## Open question
+
+Is 43.2 °C meant to be planned as 44 °C? The ticket's examples, such as 43.6 as 44, fit rounding up and rounding to the nearest alike. The page rounds up, since planning for 43 °C would sell seats that the runway can't lift at 43.2 °C. That can cost up to a degree's worth of seats.
+
 ## Using it
 
 Pick two airports, or one of the examples. That fills in rough figures for the great-circle distance, the summer temperatures, the elevations and the diversions. Type over any of them, and set the wind. Turn round swaps the two ends, and Undo takes back any change to the route.
@@ -24,6 +28,19 @@ The route, the table and the season are saved in the browser. Each has its own U
 "Restore the original" first puts your table by in the browser, even if it has faults. If the browser can't keep it, you're told and nothing changes. One table is kept, until the next Restore replaces it. While the original is in use, "Bring back my table" brings it back, after a reload or in another tab too, unless it can't be read. Each is one step of Undo, and Undo and Redo leave the put-by table alone. Neither loses changes that another tab has saved.
 
 If a save can't be read, the page starts from the original table, the starting route or an empty season, and says so at the top of every screen. Each notice stays, through reloads too, until you change what it names or press its Carry on. A tab that's already open goes on showing what it had.
+
+## Temperatures
+
+Two rules always hold:
+
+- No flight is planned for cooler air than was typed. A temperature is rounded up to a whole degree, so 43.01 and 43.6 are both planned as 44 °C, and −5.6 as −5 °C.
+- A whole temperature gives the same loads with or without ".0" or ".00".
+
+A temperature in the route or in Season may have a point and one or two digits after it. "43.", ".6", "43,6" and "43.625" are refused. Every other entry is a whole number, and the sliders and the temperature bars set whole degrees.
+
+It's the typed figure that has to be inside the table. With a table of 0 to 50 °C, both 50.01 and −0.4 get a warning and no estimate.
+
+Season's days, its download, a picked day and the warnings keep the decimals that were typed, so 32.0 stays 32.0. Sorting goes by those figures. The flight's card gives both temperatures where they differ, and otherwise the whole degrees alone. The slider, the bars and the runway's sentence have the planned one.
 
 ## The season
 
@@ -52,7 +69,7 @@ Two rules always hold:
 - The wind is steady and along the route, so a headwind out is a tailwind back. A diversion is always flown into it.
 - The runway table goes by temperature and by elevation, up to 2,000 m. Runway length, wet runways, landing distance and balance are left out.
 - If a condition at either end is outside the table, neither direction gets an estimate. Nor does a table that contradicts itself, such as one in which a hotter runway lifts more.
-- Everything is entered in whole numbers. Fuel is rounded up, so a part can be 1 kg over a sum that comes out even by hand, and what a runway allows is rounded down. That can cost seats but never adds one, so it gets no warning.
+- Everything is planned in whole numbers. Fuel is rounded up, so a part can be 1 kg over a sum that comes out even by hand, and what a runway allows is rounded down. That can cost seats but never adds one, so it gets no warning.
 
 ## The rules, and how they're checked
 
