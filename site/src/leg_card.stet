@@ -11,15 +11,19 @@ pub view LegCard(leg: Leg) {
   <article class="panel leg" data-leg={leg.start}>
     <header>
       <h2>{leg.name()}</h2>
-      <p class="conditions">
-        "{number(leg.runway.temperature)} °C at {leg.from.city}, {words.wind(leg.flight.tailwind)}"
-      </p>
+      <p class="conditions">"{heat(leg)}, {words.wind(leg.flight.tailwind)}"</p>
     </header>
     match leg.outcome {
       :flies(made) => <Flies leg={leg} made={made}/>
       :grounded(broken) => <Grounded broken={broken}/>
     }
   </article>
+}
+
+fn heat(leg: Leg) -> Text {
+  planned = "{number(leg.runway.temperature)} °C"
+  if leg.temperature.is_whole() { return "{planned} at {leg.from.city}" }
+  "{words.celsius(leg.temperature)} at {leg.from.city}, planned as {planned}"
 }
 
 view Flies(leg: Leg, made: Plan) {

@@ -13,7 +13,7 @@ pub view Method() {
       </li>
       <li>
         <b>"Find the heaviest payload that keeps every limit."</b>
-        " The reserves count toward the landing weight, and the taxi fuel needs room in the tanks. Fuel is rounded up, and what the runway allows is rounded down. Rounding never adds a seat. It can cost a seat, or many near the aircraft's range if the burn table is nearly level."
+        " The reserves count toward the landing weight, and the taxi fuel needs room in the tanks. Fuel is rounded up, and what the runway allows is rounded down. Rounding never adds a seat. It can cost a seat, or many near the aircraft's range if the burn table is nearly level. A temperature with decimals is planned as the next whole degree up, which can cost a few more."
       </li>
       <li>
         <b>"Board whole passengers first, each with their bags."</b>

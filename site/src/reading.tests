@@ -7,6 +7,9 @@ import ./model { worked }
 // The seats in each direction.
 pub fn seats(tab: BrowserTab) -> List<Text> { tab.texts(css(".seats")) }
 
+// The kilograms of cargo in each direction.
+pub fn cargo(tab: BrowserTab) -> List<Text> { tab.texts(css(".cargo b")) }
+
 // What the model says that `seats` should show for one of the Sarus's flights.
 pub fn worked_seats(flight: Flight) -> Text { "{worked(flight).passengers} of 180 seats" }
 

@@ -3,6 +3,7 @@
 import json { Json }
 import ./airports { Airport }
 import ./flight { Condition }
+import ./temperature { Temperature }
 
 // The flight out leaves from home, and the flight back leaves from away.
 pub type End = home | away
@@ -72,7 +73,14 @@ pub fn Route.text(self, field: Field) -> edit Text {
   }
 }
 
-pub fn Route.number(self, field: Field) -> Int? { whole_number(@text(field)) }
+pub fn Route.temperature(self, end: End) -> Temperature? {
+  Temperature.read(@stop(end).temperature)
+}
+
+// The whole number that a field is planned as.
+pub fn Route.number(self, field: Field) -> Int? {
+  if field is :temperature(end) { @temperature(end)?.planned() } else { whole_number(@text(field)) }
+}
 
 // Commas have to be all in thousands or all Indian, since "42,5" isn't meant as 425.
 pub fn whole_number(typed: Str) -> Int? {

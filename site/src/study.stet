@@ -5,9 +5,9 @@ import ./airports { Airport }
 import ./flight { Flight, Runway, Span, covers, span_of }
 import ./plan { Outcome, plan }
 import ./promises { is_right }
-import ./readings { has_temperature }
 import ./route { End, Field, Route, Stop, condition_of, fields, whole_number }
 import ./sheet { Sheet }
+import ./temperature { Temperature }
 
 // One direction of the route. Only this file can make one, so the page can't show any other plan.
 pub type Leg {
@@ -17,14 +17,21 @@ pub type Leg {
   pub readonly aircraft: Aircraft,
   pub readonly flight: Flight,
   pub readonly runway: Runway,
+  // As it was typed. The runway has the whole degrees that it's planned as.
+  pub readonly temperature: Temperature,
   pub readonly outcome: Outcome,
 }
   claim @flight.runway == @runway and covers(@aircraft, @flight)
   claim is_right(@outcome, @aircraft, @flight)
+  // It's never planned for cooler air than was typed, or for a whole degree hotter.
+  claim 0 <= 100 * @runway.temperature - @temperature.hundredths < 100
 
 pub fn Leg.name(self) -> Text { "{@from.code} → {@to.code}" }
 
-pub type Warning = unreadable(Field) | outside(Field, value: Int, covered: Span)
+pub type Warning =
+  | unreadable(Field)
+  | outside(Field, value: Int, covered: Span)
+  | too_hot_or_cold(End, value: Temperature, covered: Span)
 
 pub type Study =
   | estimated(out: Leg, back: Leg)
@@ -81,7 +88,7 @@ pub fn study_for(checked: Aircraft, route: Route) -> Study {
 spec fn joins(leg: Leg, from: Stop, to: Stop) -> Bool {
   leg.from == from.airport
     and leg.to == to.airport
-    and whole_number(from.temperature) == leg.runway.temperature
+    and Temperature.read(from.temperature) == leg.temperature
     and whole_number(from.elevation) == leg.runway.elevation
     and whole_number(to.diversion) == leg.flight.diversion
 }
@@ -89,6 +96,7 @@ spec fn joins(leg: Leg, from: Stop, to: Stop) -> Bool {
 spec fn field_of(warning: Warning) -> Field {
   match warning {
     :unreadable(field) | :outside(field, _, _) => field
+    :too_hot_or_cold(end, _, _) => :temperature(end)
   }
 }
 
@@ -96,9 +104,13 @@ spec fn field_of(warning: Warning) -> Field {
 spec fn is_due(warning: Warning, checked: Aircraft, route: Route) -> Bool {
   match warning {
     :unreadable(field) => route.number(field) is none
-    :outside(field, value, covered) => route.number(field) == value
+    :outside(field, value, covered) => field is not :temperature(_)
+      and route.number(field) == value
       and covered == span_of(checked, condition_of(field))
       and not (covered.low <= value <= covered.high)
+    :too_hot_or_cold(end, value, covered) => route.temperature(end) == value
+      and covered == span_of(checked, :temperature)
+      and not (100 * covered.low <= value.hundredths <= 100 * covered.high)
   }
 }
 
@@ -115,7 +127,9 @@ spec fn is_covered(checked: Aircraft, route: Route, field: Field) -> Bool {
     :distance =>
       whole_number(route.distance) is some(km) and sheet.shortest_route <= km <= sheet.longest_route
     :wind => whole_number(route.wind) is some(wind) and wind.abs() <= sheet.strongest_wind
-    :temperature(_) => whole_number(stop.temperature) is some(heat) and has_temperature(sheet, heat)
+    :temperature(_) => Temperature.read(stop.temperature) is some(heat)
+      and (any row in sheet.runway { 100 * row.temperature <= heat.hundredths })
+      and (any row in sheet.runway { 100 * row.temperature >= heat.hundredths })
     :elevation(_) => whole_number(stop.elevation) is some(metres) and 0 <= metres <= 2000
     :diversion(_) => whole_number(stop.diversion) is some(km) and 0 <= km <= sheet.longest_diversion
   }
@@ -127,8 +141,16 @@ pub fn warning_for(checked: Aircraft, route: Route, field: Field) -> Warning? {
     field_of(warning) == field and is_due(warning, checked, route)
   }
 
-  value = route.number(field) else return :unreadable(field)
   covered = span_of(checked, condition_of(field))
+
+  // This goes by the typed figure, since −0.4 is below a table that starts at the 0 it rounds to.
+  if field is :temperature(end) {
+    typed = route.temperature(end) else return :unreadable(field)
+    is_inside = 100 * covered.low <= typed.hundredths <= 100 * covered.high
+    return if is_inside { none } else { :too_hot_or_cold(end, typed, covered) }
+  }
+
+  value = route.number(field) else return :unreadable(field)
   if covered.has(value) { none } else { :outside(field, value, covered) }
 }
 
@@ -141,8 +163,9 @@ fn number(route: Route, field: Field) -> Int {
 fn leg_from(checked: Aircraft, route: Route, start: End) -> Leg {
   proved require every field: Field { is_covered(checked, route, field) }
 
+  temperature = route.temperature(start) else panic("every field has been read")
   runway = Runway {
-    temperature: number(route, :temperature(start)),
+    temperature: temperature.planned(),
     elevation: number(route, :elevation(start)),
   }
 
@@ -154,5 +177,14 @@ fn leg_from(checked: Aircraft, route: Route, start: End) -> Leg {
   }
 
   (from, to) = (route.stop(start).airport, route.stop(start.other()).airport)
-  Leg { start, from, to, aircraft: checked, flight, runway, outcome: plan(checked, flight) }
+  Leg {
+    start,
+    from,
+    to,
+    aircraft: checked,
+    flight,
+    runway,
+    temperature,
+    outcome: plan(checked, flight),
+  }
 }

@@ -1,3 +1,4 @@
+import ./samples { sarus_with }
 import ./sheet { sarus }
 
 const to_mumbai = Route.between(:delhi, :mumbai, -40)
@@ -17,8 +18,25 @@ test "every field that's wrong gets a warning, and neither direction is estimate
   route.away.temperature = "51"
   expect study(sarus, route) == :not_covered([
     :unreadable(:wind),
-    :outside(:temperature(:away), 51, Span { low: 0, high: 50 }),
+    :too_hot_or_cold(:away, Temperature.whole(51), Span { low: 0, high: 50 }),
   ])
+}
+
+test "it's the typed temperature that has to be inside the table, at either end of either" {
+  (sheet, end) = (sarus_with(it => it.runway[0].temperature = -10).sheet, each(End.home, :away))
+  var route = copy to_mumbai
+  for (typed, planned) in [
+    ("-10.00", -10), ("-9.99", -9), ("-0.4", 0), ("49.01", 50), ("50.0", 50),
+  ] {
+    route.stop(end).temperature = typed
+    :estimated(out, back) = study(sheet, route) else panic("{typed} has no estimate")
+    expect (if end == :home { out } else { back }).runway.temperature == planned
+  }
+
+  for typed in ["-10.01", "-10.99", "50.01", "50.4"] {
+    route.stop(end).temperature = typed
+    expect study(sheet, route) is :not_covered([:too_hot_or_cold(_, _, _)])
+  }
 }
 
 test "a faulty sheet gives no estimate" {

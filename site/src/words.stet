@@ -1,14 +1,19 @@
 // How the page words its figures and its warnings.
 import ./aircraft { Fault, Rule, coldest, hottest, thirstiest }
 import ./days { ListFault, Slip, most_days }
-import ./flight { Condition }
+import ./flight { Condition, Span }
 import ./route { Field, Route, condition_of }
 import ./sheet { heaviest }
 import ./study { Warning }
+import ./temperature { Temperature }
 
 pub fn number(value: Int) -> Text { value.with_commas().replace("-", "−") }
 
 pub fn kg(weight: Int) -> Text { "{number(weight)} kg" }
+
+pub fn celsius(temperature: Temperature) -> Text {
+  "{temperature.with_commas().replace("-", "−")} °C"
+}
 
 pub fn duration(seconds: Int) -> Text {
   minutes = (seconds + 30) / 60
@@ -37,15 +42,24 @@ pub fn field_name(route: Route, field: Field) -> Text {
   }
 }
 
+const temperature_form = "a number, such as 44 or 43.6"
+
 pub fn warning(route: Route, found: Warning) -> Text {
   match found {
-    :unreadable(field) => "{field_name(route, field)} needs a whole number."
-    :outside(field, value, covered) => {
-      units = unit(condition_of(field))
-      span = "{number(covered.low)} to {number(covered.high)} {units}"
-      "{field_name(route, field)} is {number(value)} {units}, but the table covers {span}."
+    :unreadable(field) => {
+      needed = if field is :temperature(_) { temperature_form } else { "a whole number" }
+      "{field_name(route, field)} needs {needed}."
     }
+    :outside(field, value, covered) =>
+      outside(route, field, "{number(value)} {unit(condition_of(field))}", covered)
+    :too_hot_or_cold(end, value, covered) =>
+      outside(route, :temperature(end), celsius(value), covered)
   }
+}
+
+fn outside(route: Route, field: Field, value: Str, covered: Span) -> Text {
+  span = "{number(covered.low)} to {number(covered.high)} {unit(condition_of(field))}"
+  "{field_name(route, field)} is {value}, but the table covers {span}."
 }
 
 pub fn fault(found: Fault) -> Text {
