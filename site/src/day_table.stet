@@ -12,10 +12,11 @@ import ./season { Figures }
 import ./season_csv
 import ./verdict
 import ./weather { Answer }
-import ./words { kg, number }
+import ./words { celsius, kg, number }
 
-// The table sorts by these fields. `out` and `back` are the seats.
-data Line { position: Int, date: Text, first: Int, second: Int, wind: Int, out: Int?, back: Int? }
+// The table sorts by these fields. The temperatures are in hundredths of a degree, and `out` and
+// `back` are the seats.
+data Line { position: Int, date: Text, first: F64, second: F64, wind: Int, out: Int?, back: Int? }
 Line is fields.Fields
 
 // This outlasts a visit to Route study, so she comes back to the page that she left.
@@ -54,8 +55,8 @@ pub view DayTable(figures: Figures, on.pick: Day) {
         answer = figures.answers.get(line.position) else return
         match field {
           "date" => <button class="link" on.click={on.pick(answer.day)}>{line.date}</button>
-          "first" => "{number(line.first)} °C"
-          "second" => "{number(line.second)} °C"
+          "first" => "{celsius(answer.day.first)}"
+          "second" => "{celsius(answer.day.second)}"
           "wind" => "{number(line.wind)} km/h"
           else => <DayLoad answer={answer} start={if field == "out" { :home } else { :away }}/>
         }
@@ -75,8 +76,8 @@ fn line_for(answer: Answer, position: Int) -> Line {
   Line {
     position,
     date: "{day.date}",
-    first: day.first,
-    second: day.second,
+    first: F64(day.first.hundredths),
+    second: F64(day.second.hundredths),
     wind: day.wind,
     out: answer.load(:home)?.passengers,
     back: answer.load(:away)?.passengers,

@@ -2,17 +2,19 @@
 import time
 import unicode
 import ./route { whole_number }
+import ./temperature { Temperature }
 
 pub const most_days = 2000
 
 // `first` and `second` are the temperatures at the list's two airports, and `wind` is the tailwind
 // from the first to the second.
-pub data Day { date: time.Date, first: Int, second: Int, wind: Int }
+pub data Day { date: time.Date, first: Temperature, second: Temperature, wind: Int }
 
 // What's wrong with one line.
 pub type Slip =
   | wrong_count(Int)
   | not_a_date(Text)
+  | not_a_temperature(Text)
   | not_a_number(Text)
   | repeated(time.Date, first_line: Int)
 
@@ -52,13 +54,15 @@ fn read_day(line: Str) -> Day {
   [date, first, second, wind] = cells else fail Slip.wrong_count(cells.size)
   Day {
     date: time.Date.parse(date) else fail Slip.not_a_date(date),
-    first: read_number(first),
-    second: read_number(second),
-    wind: read_number(wind),
+    first: read_temperature(first),
+    second: read_temperature(second),
+    wind: whole_number(wind) else fail Slip.not_a_number(wind),
   }
 }
 
-fn read_number(cell: Str) -> Int { whole_number(cell) else fail Slip.not_a_number(cell) }
+fn read_temperature(cell: Str) -> Temperature {
+  Temperature.read(cell) else fail Slip.not_a_temperature(cell)
+}
 
 // The days come in date order.
 pub fn read_list(text: Str) -> Listing {

@@ -1,5 +1,5 @@
 import random
-import ./summers { date, many_days, nth_date, ten_days }
+import ./summers { date, heat, many_days, nth_date, ten_days }
 
 fn days_in(text: Str) -> List<Day> {
   :days(days) = read_list(text) else panic("the list has a fault")
@@ -13,15 +13,24 @@ fn faults_in(text: Str) -> List<ListFault> {
 
 test "the days are read under their heading, and put in date order" {
   days = days_in(ten_days)
-  expect days.map(day => day.first) == [43, 40, 44, 46, 42, 38, 45, 36, 41, 39]
-  expect days[0] == Day { date: date("2025-05-20"), first: 43, second: 32, wind: -20 }
+  expect days.map(day => day.first.planned()) == [43, 40, 44, 46, 42, 38, 45, 36, 41, 39]
+  expect days[0]
+    == Day { date: date("2025-05-20"), first: heat("43"), second: heat("32"), wind: -20 }
 }
 
 test "numbers are read as in the route" {
   expect days_in("2024-02-29\t−5 +7\t 1,00,000")
-    == [Day { date: date("2024-02-29"), first: -5, second: 7, wind: 100_000 }]
+    == [Day { date: date("2024-02-29"), first: heat("-5"), second: heat("7"), wind: 100_000 }]
   cell = each("42,5", "42.5", "-", "4o", "99999999999999999999")
   expect faults_in("2026-05-07 40 32 {cell}") == [:in_line(1, :not_a_number(cell))]
+}
+
+test "either temperature may have one or two decimals, and no other form" {
+  expect days_in("2026-05-07 −0.4 45.75 0")
+    == [Day { date: date("2026-05-07"), first: heat("-0.4"), second: heat("45.75"), wind: 0 }]
+  cell = each("43.", ".6", "43,6", "43.625", "4.3.6")
+  expect faults_in("2026-05-07 {cell} 32 0\n2026-05-08 40 {cell} 0")
+    == [:in_line(1, :not_a_temperature(cell)), :in_line(2, :not_a_temperature(cell))]
 }
 
 test "a list with only blank lines and a heading is empty" {
@@ -42,7 +51,7 @@ test "every wrong line is named by its number, which counts the skipped lines" {
     :in_line(5, :not_a_date("2026-02-29")),
     :in_line(6, :repeated(date("2026-05-02"), 3)),
     :in_line(7, :wrong_count(3)),
-    :in_line(8, :not_a_number("hot")),
+    :in_line(8, :not_a_temperature("hot")),
     :in_line(9, :wrong_count(5)),
     :in_line(10, :not_a_date("9/5/2026")),
   ]
@@ -60,7 +69,13 @@ test "any days read back, in any order and however they're spaced" (
 ) {
   days = List.filled_by(weather.size, n => {
     (first, second, wind) = weather[n]
-    Day { date: nth_date(n * 40), first, second, wind }
+    decimals = ["", ".0", ".6", ".05", ".50"]
+    Day {
+      date: nth_date(n * 40),
+      first: Temperature.whole(first),
+      second: heat("{second / 10}{decimals[n % 5]}"),
+      wind,
+    }
   })
 
   var rng = random.new(seed), shuffled = copy days, text = ""
@@ -68,7 +83,7 @@ test "any days read back, in any order and however they're spaced" (
   for day in shuffled {
     gap = [" ", "\t", "  \t ", "\u{a0}"][rng.below(4)]
     end = ["\n", "\r\n", "\t\n\n", "\n \n "][rng.below(4)]
-    text += "{day.date}{gap}{day.first}{gap}{day.second}{gap}{day.wind.with_commas()}{end}"
+    text += "{day.date}{gap}{day.first.plain()}{gap}{day.second.plain()}{gap}{day.wind.with_commas()}{end}"
   }
 
   expect days_in(text) == days

@@ -7,7 +7,11 @@ test "for any airports, the invented summer is 91 days that the Sarus's table co
   airport = Airport.all[each(0..Airport.all.size)]
   :days(days) = read_list(summer(Pair { first: airport, second: airport })) else panic("a fault")
   expect days.size == 91
-  expect days.all(day => 0 <= day.first <= 50 and 0 <= day.second <= 50 and day.wind.abs() <= 200)
+  expect days.all(
+    day => 0 <= day.first.hundredths <= 5000
+      and 0 <= day.second.hundredths <= 5000
+      and day.wind.abs() <= 200
+  )
 }
 
 test "the invented summer is for the route's airports, and is one step of Undo" with test_tabs {

@@ -4,7 +4,8 @@ import ./fuel { times }
 import ./limits { allowed_weights, weights_with }
 import ./route { Route }
 import ./samples { plain_sarus, sarus_with }
-import ./summers { nth_date, ten_days }
+import ./summers { heat, nth_date, ten_days }
+import ./temperature { Temperature }
 import ./weather { Pair }
 
 fn answers_for(listed: [Day], distance: Int, checked: Aircraft) -> List<Answer> {
@@ -42,7 +43,13 @@ test "a part of a day counts as a whole one, and cargo breaks a tie in seats" {
 
 test "a day that can't be flown is short, even when no seats are sold" {
   // There's room for 10 kg and no passenger, and the second day's headwind is too much.
-  listed = [0, -100].map(wind => Day { date: nth_date(-wind), first: 30, second: 30, wind })
+  listed = [0, -100].map(wind => Day {
+    date: nth_date(-wind),
+    first: heat("30"),
+    second: heat("30"),
+    wind,
+  })
+
   answers = answers_for(listed, 4300, sarus_with(it => it.max_zero_fuel = 41_010))
   expect sale(answers, :home, 50) == sells(0, 10, short_days: 1)
 }
@@ -97,8 +104,8 @@ test "each month sells what the slow model does" (skies: Skies, share: Share, pi
     sky = skies.days[n]
     Day {
       date: nth_date(n % 3 * 365 + n * 5),
-      first: sky.first,
-      second: sky.second,
+      first: Temperature.whole(sky.first),
+      second: Temperature.whole(sky.second),
       wind: sky.wind,
     }
   })
@@ -109,7 +116,8 @@ test "each month sells what the slow model does" (skies: Skies, share: Share, pi
   for found in months + [period(answers, none, share)] {
     within = answers.filter(it => found.month is none or found.month == it.day.date.month)
     expect found.days == within.size
-    expect found.without_estimate == within.count(it => it.day.first > 50 or it.day.wind < -200)
+    expect found.without_estimate
+      == within.count(it => it.day.first.hundredths > 5000 or it.day.wind < -200)
     expect found.out == model(within, :home, share, checked)
     expect found.back == model(within, :away, share, checked)
   }

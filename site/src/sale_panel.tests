@@ -3,11 +3,11 @@ import json
 import test_tabs { BrowserTab, css }
 import ./editing { seats_out, set_figure }
 import ./seasons {
-  add_line, has_figures, headings, open_season, open_ten_days, reasons, reload_season, sales,
-  set_share,
+  add_line, has_figures, headings, open_five_days, open_season, open_ten_days, reasons,
+  reload_season, sales, set_share,
 }
 import ./sheet { Sheet, sarus }
-import ./summers { ten_days }
+import ./summers { five_days, ten_days }
 
 with test_tabs
 
@@ -102,7 +102,10 @@ test "a wrong line is named, and there are no figures until it's taken out" {
     ("2026-02-29 40 32 0", "Line 12: “2026-02-29” isn't a real date in the form 2026-05-14."),
     ("2026-05-02 40 32 0", "Line 12 repeats 2026-05-02, which is on line 3."),
     ("2026-05-07 40 32", "Line 12 needs a date, two temperatures and a wind, but has 3 entries."),
-    ("2026-05-07 hot 32 0", "Line 12: “hot” isn't a whole number."),
+    (
+      "2026-05-07 hot 32 0",
+      "Line 12: “hot” can't be read. A temperature needs a number, such as 44 or 43.6.",
+    ),
   ] {
     add_line(tab, line)
     expect reasons(tab) == [warning] and not has_figures(tab)
@@ -112,6 +115,30 @@ test "a wrong line is named, and there are no figures until it's taken out" {
 
   add_line(tab, "2024-02-29 30 30 0")
   expect tab.texts(css(".period")) == ["All days", "February", "May", "June"]
+}
+
+test "days with decimals sell what their planned temperatures allow, after a reload too" {
+  tab = open_five_days()
+  expect sales(tab, south)[0] == "144 seats and 74 kg of cargo No short day"
+  expect sales(tab, north)[0] == "158 seats and 24 kg of cargo No short day"
+  set_share(tab, "80")
+  reload_season(tab)
+  expect tab.value("Days") == five_days
+  expect sales(tab, south)[0] == "155 seats and 7 kg of cargo 1 short day leaves 11 behind"
+  expect sales(tab, north)[0] == "180 seats and 2,900 kg of cargo 1 short day leaves 22 behind"
+}
+
+test "three decimals in a temperature, or any in a wind, stop the figures" {
+  (line, warning) = each(
+    (
+      "2026-05-05 43.625 32 0",
+      "Line 6: “43.625” can't be read. A temperature needs a number, such as 44 or 43.6.",
+    ),
+    ("2026-05-05 43.6 32 -40.5", "Line 6: “-40.5” isn't a whole number."),
+  )
+  tab = open_five_days()
+  add_line(tab, line)
+  expect reasons(tab) == [warning] and not has_figures(tab)
 }
 
 test "after Turn round, each direction keeps its figures" {

@@ -32,7 +32,7 @@ pub fn text(figures: Figures, route: Route) -> Text {
 
 fn row(answer: Answer, route: Route) -> List<Text> {
   day = answer.day
-  var cells: List<Text> = ["{day.date}", "{day.first}", "{day.second}", "{day.wind}"]
+  var cells: List<Text> = ["{day.date}", day.first.plain(), day.second.plain(), "{day.wind}"]
   var warnings = List<Text>()
   for start in End.all {
     match answer.leg(start)?.outcome {

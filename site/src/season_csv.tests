@@ -1,7 +1,7 @@
 import test_tabs { BrowserTab }
 import ./flight { Flight }
 import ./model { at_temperature, to_delhi, worked }
-import ./seasons { add_line, open_ten_days }
+import ./seasons { add_line, open_five_days, open_ten_days }
 
 with test_tabs
 
@@ -26,6 +26,15 @@ test "the download has every day in plain numbers, and empty cells where there's
   expect lines[7]
     == `2026-05-06,51,32,-40,,,,,,,"Temperature at Delhi is 51 °C, but the table covers 0 to 50 °C."`
   expect lines[12].starts_with("2026-07-01,30,30,-1000,,,,,,,")
+}
+
+test "temperatures are downloaded with their decimals, in plain numbers" {
+  tab = open_five_days()
+  add_line(tab, "2026-07-01 −0.4 1,000.50 0")
+  lines = download(tab)
+  expect lines[2].starts_with("2026-05-02,43.6,32.0,-40,155,7,")
+  expect lines[3].starts_with("2026-05-03,45.75,32.6,-40,144,74,")
+  expect lines[6].starts_with("2026-07-01,-0.4,1000.50,0,,,,,,,")
 }
 
 test "after Turn round, each column still holds what its heading says" {

@@ -1,6 +1,6 @@
 // What a planner does on the Season screen, and what she reads there.
 import test_tabs { BrowserTab, css, open_tab }
-import ./summers { ten_days }
+import ./summers { five_days, ten_days }
 
 pub fn open_season() -> BrowserTab {
   tab = open_tab("/")
@@ -12,6 +12,12 @@ pub fn open_season() -> BrowserTab {
 pub fn open_ten_days() -> BrowserTab {
   tab = open_season()
   tab.paste("Days", ten_days)
+  tab
+}
+
+pub fn open_five_days() -> BrowserTab {
+  tab = open_season()
+  tab.paste("Days", five_days)
   tab
 }
 

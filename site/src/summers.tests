@@ -1,5 +1,6 @@
 // Lists of days that several files of tests use.
 import time
+import ./temperature { Temperature }
 
 // The ticket's ten days. A line that's added to them is line 12.
 pub const ten_days = """
@@ -15,6 +16,19 @@ pub const ten_days = """
   2026-06-04  39  30  -40
   2025-05-20  43  32  -20
   """
+
+// Days as a weather record gives them. A line that's added to them is line 6.
+pub const five_days = """
+  2026-05-01  39.8   31.9  -40
+  2026-05-02  43.6   32.0  -40
+  2026-05-03  45.75  32.6  -40
+  2026-05-04  41.9   33    -80
+  2026-06-03  40.7   43.8  100
+  """
+
+pub fn heat(typed: Str) -> Temperature {
+  Temperature.read(typed) else panic("“{typed}” isn't a temperature")
+}
 
 pub fn date(text: Str) -> time.Date { time.Date.parse(text) else panic("“{text}” isn't a date") }
 

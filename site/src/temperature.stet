@@ -52,3 +52,9 @@ fn Temperature.written(self, write: fn(Int) -> Text) -> Text {
     else => "{before}.{fraction.zero_pad(2)}"
   }
 }
+
+// A day's temperature gets to Route study by being written in a field.
+pub proof fn a_written_temperature_reads_back(temperature: Temperature) {
+  require temperature.hundredths.abs() <= 100_000_000
+  claim Temperature.read(temperature.plain()) == temperature
+}

@@ -7,6 +7,7 @@ import ./plan { Load }
 import ./route { End, Route, Stop, a_written_number_reads_back, whole_number }
 import ./sale_laws { uses }
 import ./study { Leg, Study, study_for }
+import ./temperature { Temperature, a_written_temperature_reads_back }
 
 // The airports that a list's two columns of temperatures are for.
 pub data Pair { first: Airport, second: Airport }
@@ -33,12 +34,12 @@ pub fn in_weather(route: Route, pair: Pair, day: Day) -> Route {
   }
 
   claim if route.home.airport == pair.first {
-    result.home.temperature == "{day.first}"
-      and result.away.temperature == "{day.second}"
+    result.home.temperature == day.first.plain()
+      and result.away.temperature == day.second.plain()
       and result.wind == "{day.wind}"
   } else {
-    result.home.temperature == "{day.second}"
-      and result.away.temperature == "{day.first}"
+    result.home.temperature == day.second.plain()
+      and result.away.temperature == day.first.plain()
       and (not is_readable(day) or result.wind == "{-day.wind}")
   }
 
@@ -47,8 +48,8 @@ pub fn in_weather(route: Route, pair: Pair, day: Day) -> Route {
   is_turned = route.home.airport != pair.first
   (first, second) = if is_turned { (route.away, route.home) } else { (route.home, route.away) }
   var changed = Route {
-    home: Stop { ..first, temperature: "{day.first}" },
-    away: Stop { ..second, temperature: "{day.second}" },
+    home: Stop { ..first, temperature: day.first.plain() },
+    away: Stop { ..second, temperature: day.second.plain() },
     distance: route.distance,
     wind: "{day.wind}",
   }
@@ -59,22 +60,24 @@ pub fn in_weather(route: Route, pair: Pair, day: Day) -> Route {
 
 // That's as far as it's proved that a number which is written in a field reads back.
 spec fn is_readable(day: Day) -> Bool {
-  day.first.abs() <= 1_000_000 and day.second.abs() <= 1_000_000 and day.wind.abs() <= 1_000_000
+  day.first.hundredths.abs() <= 100_000_000
+    and day.second.hundredths.abs() <= 100_000_000
+    and day.wind.abs() <= 1_000_000
 }
 
 proof fn written_numbers_read_back(day: Day) {
   spec against = -day.wind
   claim if is_readable(day) {
-    whole_number("{day.first}") == day.first
-      and whole_number("{day.second}") == day.second
+    Temperature.read(day.first.plain()) == day.first
+      and Temperature.read(day.second.plain()) == day.second
       and whole_number("{day.wind}") == day.wind
       and whole_number("{against}") == against
   }
 
   if is_readable(day) {
     // Each temperature is written once, and the wind again if the route is turned round.
-    a_written_number_reads_back(day.first)
-    a_written_number_reads_back(day.second)
+    a_written_temperature_reads_back(day.first)
+    a_written_temperature_reads_back(day.second)
     a_written_number_reads_back(day.wind)
     a_written_number_reads_back(against)
   }
@@ -111,13 +114,11 @@ pub spec fn has_its_own_weather(answered: Answer, pair: Pair) -> Bool {
   every start: End {
     if is_readable(day) and pair.first != pair.second and answered.leg(start) is some(leg) {
       if leg.from == pair.first {
-        leg.to == pair.second
-          and leg.runway.temperature == day.first
-          and leg.flight.tailwind == day.wind
+        leg.to == pair.second and leg.temperature == day.first and leg.flight.tailwind == day.wind
       } else {
         leg.from == pair.second
           and leg.to == pair.first
-          and leg.runway.temperature == day.second
+          and leg.temperature == day.second
           and leg.flight.tailwind == -day.wind
       }
     }

@@ -1,12 +1,12 @@
 import ./samples { plain_sarus }
 import ./sheet { sarus }
-import ./summers { date }
+import ./summers { date, heat }
 import ./words
 
 const pair = Pair { first: :delhi, second: :trivandrum }
 
 fn third_of_june() -> Day {
-  Day { date: date("2026-06-03"), first: 41, second: 44, wind: 100 }
+  Day { date: date("2026-06-03"), first: heat("41"), second: heat("44"), wind: 100 }
 }
 
 test "days fit their own airports either way round, and no others" {
@@ -27,13 +27,17 @@ test "after Turn round, each airport keeps its temperature and the wind its dire
 
 test "a day's answer is Route study's, whatever the route's own weather is" (
   own: (Text, Text, Text),
-  heat: (u8, u8),
+  degrees: (u8, u8),
+  decimals: (u8, u8),
   wind: i8,
   is_turned: Bool,
 ) {
-  day = Day { ..third_of_june(), first: heat.0 % 55, second: heat.1 % 55, wind: Int(wind) * 2 }
+  endings = ["", ".0", ".01", ".2", ".60"]
+  first = "{Int(degrees.0) % 57 - 2}{endings[decimals.0 % 5]}"
+  second = "{Int(degrees.1) % 57 - 2}{endings[decimals.1 % 5]}"
+  day = Day { ..third_of_june(), first: heat(first), second: heat(second), wind: Int(wind) * 2 }
   var typed = Route.between(:delhi, :trivandrum, day.wind)
-  (typed.home.temperature, typed.away.temperature) = ("{day.first}", "{day.second}")
+  (typed.home.temperature, typed.away.temperature) = (first, second)
   if is_turned { typed.turn_round() }
 
   var route = copy typed
@@ -43,7 +47,7 @@ test "a day's answer is Route study's, whatever the route's own weather is" (
 
 test "a day outside the table has no estimate either way, however far outside it is" {
   route = Route.between(:delhi, :trivandrum, 0)
-  answered = answer(plain_sarus(), route, pair, Day { ..third_of_june(), first: 51 })
+  answered = answer(plain_sarus(), route, pair, Day { ..third_of_june(), first: heat("51") })
   :not_covered(warnings) = answered.findings else panic("it has an estimate")
   expect warnings.map(it => words.warning(route, it))
     == ["Temperature at Delhi is 51 °C, but the table covers 0 to 50 °C."]

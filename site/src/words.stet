@@ -99,6 +99,7 @@ fn slip_in_line(slip: Slip) -> Text {
     :wrong_count(count) =>
       " needs a date, two temperatures and a wind, but has {count.with_noun("entry", "entries")}."
     :not_a_date(cell) => ": “{cell}” isn't a real date in the form 2026-05-14."
+    :not_a_temperature(cell) => ": “{cell}” can't be read. A temperature needs {temperature_form}."
     :not_a_number(cell) => ": “{cell}” isn't a whole number."
     :repeated(date, first_line) => " repeats {date}, which is on line {first_line}."
   }
