@@ -59,7 +59,9 @@ view Chart(leg: Leg, other: Leg) {
       <polyline class="other" points={@other_line}/>
       for i, stretch in @stretches key i { <Band stretch={stretch} scale={@scale}/> }
     </svg>
-    for i, stretch in @stretches key i { <BandLabel stretch={stretch} scale={@scale}/> }
+    for i, stretch in @stretches key i {
+      <BandLabel stretch={stretch} scale={@scale} distance={leg.flight.distance}/>
+    }
     <FullCabin leg={leg} scale={@scale}/>
     <div class="route" style.left="{@scale.x(leg.flight.distance)}%">
       <b>"{number(leg.flight.distance)} km"</b>
@@ -94,8 +96,16 @@ view Band(stretch: Stretch, scale: Scale) {
   </g>
 }
 
-view BandLabel(stretch: Stretch, scale: Scale) {
+// If the route's upright line is in a band, the band's name keeps to the wider side of it.
+fn room_for_label(stretch: Stretch, scale: Scale, distance: Int) -> (F64, F64) {
   (left, right) = edges(stretch, scale)
+  line = scale.x(distance)
+  if not (left < line < right) { return (left, right) }
+  if line - left >= right - line { (left, line) } else { (line, right) }
+}
+
+view BandLabel(stretch: Stretch, scale: Scale, distance: Int) {
+  (left, right) = room_for_label(stretch, scale, distance)
 
   <div
     class="band-label"

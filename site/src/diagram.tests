@@ -86,6 +86,19 @@ fn open_phone() -> BrowserTab {
   tab
 }
 
+test "the route's upright line keeps off the name of its band, on a phone and on a desk" {
+  (tab, label) = (open_phone(), css(".band-label[data-limit=takeoff] span"))
+  tab.resize(each(390, 1366), 800)
+  for distance in ["2230", "600", "900", "2000", "3600"] {
+    tab.type("Distance", distance)
+    (name, line) = (tab.bounding_box(label), tab.bounding_box(css(".plot .route")).x)
+    expect tab.texts(label) == ["Takeoff weight"] and not tab.overflows_horizontally(label)
+
+    // They may touch, since the name's box has padding.
+    expect name.x + name.width < line + 0.5 or line - 0.5 < name.x
+  }
+}
+
 test "scrolling past the diagram with a finger leaves the distance alone" {
   tab = open_phone()
   tab.finger_down(css(".plot"), 200.0, 200.0)
