@@ -11,3 +11,6 @@ small { font-size: 0.78rem; color: var(--limit, var(--muted-foreground)) }
   .each-day :global(th *) { white-space: normal }
   .each-day :global(td.wrap) { min-width: 0 }
 }
+
+/* On a phone each day is a card, whose labels need room for Thiruvananthapuram. */
+.each-day :global(td::before) { min-width: 8.75rem; overflow-wrap: normal }

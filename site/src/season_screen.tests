@@ -1,6 +1,8 @@
 // The whole screen, at its largest and on a phone.
 import test_tabs { css, open_blank_tab }
-import ./seasons { add_line, has_figures, open_season, reasons, reload_season, sales }
+import ./seasons {
+  add_line, has_figures, open_five_days, open_season, reasons, reload_season, sales,
+}
 import ./summers { many_days }
 
 with test_tabs
@@ -44,10 +46,20 @@ test "Season fits a small phone, and shows a whole summer's chart there" {
   expect not tab.overflows_horizontally(css(".no-figures ul"))
 }
 
+test "on a phone, Thiruvananthapuram takes one line of a day's card, as Delhi does" {
+  tab = open_five_days()
+  tab.resize(each(320, 390), 800)
+  cells = tab.bounding_boxes(css(".each-day tbody tr:first-child td"))
+  expect cells[1].y < cells[2].y and cells[1].height == cells[2].height
+  expect not tab.overflows_horizontally(css(".each-day table"))
+  expect not tab.overflows_horizontally(css("html"))
+}
+
 test "on a tablet, no column of either table is cut off" {
   tab = open_season()
   tab.resize(each(700, 770, 1100), 900)
   tab.click("Try an invented summer")
+  add_line(tab, "2026-03-31 45.75 32.25 -100")
   for panel in [".selling", ".each-day"] {
     (outer, table) = (tab.bounding_box(css(panel)), tab.bounding_box(css("{panel} table")))
     expect table.x + table.width <= outer.x + outer.width - 10.0
