@@ -1,4 +1,6 @@
-.leg { display: flex; flex-direction: column; gap: 0.75rem }
+/* The two cards share their rows, so they stay level when only one's heading wraps. */
+.leg { display: grid; grid-row: span 4; grid-template: subgrid / minmax(0, 1fr); gap: 0.75rem }
+.leg > header { align-content: start }
 h2 { font-family: var(--font-sans); font-size: 1.05rem; font-weight: 700; letter-spacing: 0.05em }
 h3 { font-family: var(--font-sans); font-size: 0.95rem; font-weight: 700 }
 .conditions { font-size: 0.82rem; color: var(--muted-foreground) }
@@ -8,10 +10,10 @@ h3 { font-family: var(--font-sans); font-size: 0.95rem; font-weight: 700 }
 .seats b { color: var(--passengers) }
 .cargo b { color: var(--cargo) }
 
-.verdict { flex: 1; padding: 0.6rem 0.8rem; border-radius: var(--radius); background: color-mix(in srgb, var(--limit, var(--success)) 11%, transparent) }
+.verdict { padding: 0.6rem 0.8rem; border-radius: var(--radius); background: color-mix(in srgb, var(--limit, var(--success)) 11%, transparent) }
 .verdict h3 { color: var(--limit, var(--success)) }
 .verdict p { min-height: 2lh; font-size: 0.85rem }
 
-.grounded { display: grid; flex: 1; gap: 0.4rem; place-content: center; justify-items: center; min-height: 19rem; padding: 1.5rem; border-radius: var(--radius); background: var(--destructive-soft); text-align: center }
+.grounded { display: grid; grid-row: span 3; gap: 0.4rem; place-content: center; justify-items: center; min-height: 19rem; padding: 1.5rem; border-radius: var(--radius); background: var(--destructive-soft); text-align: center }
 .grounded :global(svg) { width: 2rem; height: 2rem; color: var(--destructive) }
 .grounded p { max-width: 20rem }

@@ -91,3 +91,11 @@ test "the slider and the bars show the planned temperature, and set whole degree
   tab.type("{at_delhi}, slider", "41")
   expect tab.value(at_delhi) == "41"
 }
+
+test "the two cards stay level when only one has a planned temperature to fit in" {
+  tab = open_tab("/")
+  tab.resize(1366, 900)
+  tab.type(at_trivandrum, "43.8")
+  figures = tab.bounding_boxes(css(".leg .figures"))
+  expect figures[0].y == figures[1].y
+}
