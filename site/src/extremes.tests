@@ -6,6 +6,7 @@ import ./curve { Point }
 import ./envelope
 import ./reading { seats, verdicts, warnings }
 import ./route { Route }
+import ./seasons { reload_season, sales }
 import ./sheet { Figure, RunwayRow, Sheet, heaviest, sarus }
 import ./study { study }
 import ./what_if
@@ -108,6 +109,17 @@ test "a route and a table that an earlier version saved open as they were" with 
   expect tab.value("Distance") == "2,230" and tab.count(css(".unread")) == 0
   expect seats(tab) == ["147 of 180 seats", "180 of 180 seats"]
   expect tab.texts(css(".cargo")) == ["32 kg of cargo", "2,000 kg of cargo"]
+}
+
+const old_season = `{"list":"2026-05-02 44 32 -40\n2026-05-03 46 33 -40","airports":{"first":"delhi","second":"trivandrum"},"share":"50"}`
+
+test "a season that an earlier version saved opens as it was" with test_tabs {
+  tab = open_tab("/")
+  tab.store(:local, "season", old_season)
+  reload_season(tab)
+  expect tab.value("Days") == "2026-05-02 44 32 -40\n2026-05-03 46 33 -40"
+  expect tab.count(css(".unread")) == 0
+  expect sales(tab, "DEL → TRV")[0] == "155 seats and 7 kg of cargo 1 short day leaves 11 behind"
 }
 
 test "random use never breaks the page" with test_tabs {

@@ -5,7 +5,6 @@ import ./limits { allowed_weights, weights_with }
 import ./route { Route }
 import ./samples { plain_sarus, sarus_with }
 import ./summers { heat, nth_date, ten_days }
-import ./temperature { Temperature }
 import ./weather { Pair }
 
 fn answers_for(listed: [Day], distance: Int, checked: Aircraft) -> List<Answer> {
@@ -91,9 +90,10 @@ fn fits_often(answers: [Answer], start: End, share: Int, passengers: Int, cargo:
   answers.count(answer => fits(answer, start, passengers, cargo)) * 100 >= share * answers.size
 }
 
-// Some of this is outside the table, and at the longer distances some can't be flown.
+// Some of this is outside the table, and at the longer distances some can't be flown. The
+// temperatures are in hundredths of a degree.
 data Sky { first: Int, second: Int, wind: Int }
-  where 34 <= first <= 52 and 34 <= second <= 50 and -205 <= wind <= 200
+  where 3400 <= first <= 5200 and 3400 <= second <= 5000 and -205 <= wind <= 200
 
 data Skies { days: List<Sky> } where 1 <= days.size <= 12
 
@@ -104,8 +104,8 @@ test "each month sells what the slow model does" (skies: Skies, share: Share, pi
     sky = skies.days[n]
     Day {
       date: nth_date(n % 3 * 365 + n * 5),
-      first: Temperature.whole(sky.first),
-      second: Temperature.whole(sky.second),
+      first: heat("{sky.first / 100}.{(sky.first % 100).zero_pad(2)}"),
+      second: heat("{sky.second / 100}.{(sky.second % 100).zero_pad(2)}"),
       wind: sky.wind,
     }
   })
