@@ -3,6 +3,7 @@ import ./aircraft { Aircraft, keeps }
 import ./flight { Runway, covers_runway, runway_limit }
 import ./readings { is_limit_between, row_allows }
 import ./sheet { RunwayRow }
+import ./study { Leg }
 
 pub proof fn thinner_air_lifts_no_more(aircraft: Aircraft, thick: Runway, thin: Runway) {
   require covers_runway(aircraft, thick) and covers_runway(aircraft, thin)
@@ -29,6 +30,36 @@ pub proof fn thinner_air_lifts_no_more(aircraft: Aircraft, thick: Runway, thin: 
     // before.
     prove more >= row_allows(rows[i], thick.elevation)
       and less <= row_allows(rows[j - 1], thin.elevation)
+  }
+}
+
+// Planning in whole degrees never overloads a runway. A flight takes off no heavier than the
+// straight line between two rows allows at the very temperature that was typed.
+pub proof fn rounding_never_overloads(leg: Leg, i: Int) {
+  spec (rows, typed) = (leg.aircraft.sheet.runway, leg.temperature.hundredths)
+
+  require 1 <= i < rows.size
+
+  spec (cool, hot) = (100 * rows[i - 1].temperature, 100 * rows[i].temperature)
+
+  require cool <= typed <= hot
+
+  claim if leg.outcome is :flies(made) {
+    made.weights.takeoff * (hot - cool)
+      <= row_allows(rows[i - 1], leg.runway.elevation) * (hot - typed)
+        + row_allows(rows[i], leg.runway.elevation) * (typed - cool)
+  }
+
+  rows_fall(leg.aircraft, i - 1, i, leg.runway.elevation, leg.runway.elevation)
+  (planned, elevation) = (leg.runway.temperature, leg.runway.elevation)
+  limit = runway_limit(leg.aircraft, leg.runway)
+  prove is_limit_between(rows[i - 1], rows[i], planned, elevation, limit)
+  (more, less) = (row_allows(rows[i - 1], elevation), row_allows(rows[i], elevation))
+  prove limit * (hot - cool) <= more * (hot - 100 * planned) + less * (100 * planned - cool)
+  prove (more - less) * (100 * planned - typed) >= 0
+  if leg.outcome is :flies(made) {
+    prove made.weights.takeoff <= limit
+    prove made.weights.takeoff * (hot - cool) <= limit * (hot - cool)
   }
 }
 

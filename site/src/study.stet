@@ -5,6 +5,7 @@ import ./airports { Airport }
 import ./flight { Flight, Runway, Span, covers, span_of }
 import ./plan { Outcome, plan }
 import ./promises { is_right }
+import ./readings { has_temperature }
 import ./route { End, Field, Route, Stop, condition_of, fields, whole_number }
 import ./sheet { Sheet }
 import ./temperature { Temperature }
@@ -82,6 +83,25 @@ pub fn study_for(checked: Aircraft, route: Route) -> Study {
   warnings = fields.filter_map(field => warning_for(checked, route, field))
   if not warnings.is_empty() { return :not_covered(warnings) }
   :estimated(leg_from(checked, route, :home), leg_from(checked, route, :away))
+}
+
+// How a temperature is written, as in 44, 44.0 or 44.00, changes neither direction's plan.
+pub proof fn only_the_figure_counts(sheet: Sheet, route: Route, home: Text, away: Text) {
+  spec rewritten = Route {
+    ..route,
+    home: Stop { ..route.home, temperature: home },
+    away: Stop { ..route.away, temperature: away },
+  }
+
+  require every end: End {
+    rewritten.temperature(end)?.hundredths == route.temperature(end)?.hundredths
+  }
+
+  claim if study(sheet, route) is :estimated(out, back) {
+    study(sheet, rewritten) is :estimated(same_out, same_back)
+      and same_out.outcome == out.outcome
+      and same_back.outcome == back.outcome
+  }
 }
 
 // A flight takes off in the heat of one end, and may have to divert from the other.
@@ -176,6 +196,8 @@ fn leg_from(checked: Aircraft, route: Route, start: End) -> Leg {
     runway,
   }
 
+  prove is_covered(checked, route, :temperature(start))
+  prove has_temperature(checked.sheet, runway.temperature)
   (from, to) = (route.stop(start).airport, route.stop(start.other()).airport)
   Leg {
     start,

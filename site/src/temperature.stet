@@ -3,7 +3,7 @@ import ./route { whole_number }
 
 // `places` is how many decimals it was written with. Any Int's worth of degrees can be typed, so
 // the hundredths need a wider number.
-pub type Temperature { pub readonly hundredths: i128, places: Int }
+pub type Temperature { pub readonly hundredths: i128, pub readonly places: Int }
   claim 100 * Int.min_value() <= @hundredths <= 100 * Int.max_value()
   claim @places == 2
     or (@places == 1 and @hundredths % 10 == 0)
@@ -15,8 +15,11 @@ pub fn Temperature.whole(degrees: Int) -> Temperature {
 
 // A whole number, which may be followed by a point and one or two digits.
 pub fn Temperature.read(typed: Str) -> Temperature? {
-  (before, some(decimals)) =
-    typed.trim().cut('.') else return Temperature.whole(try whole_number(typed))
+  // Whatever was a temperature before there were decimals is still the same one.
+  claim if whole_number(typed) is some(degrees) { result?.hundredths == 100 * degrees }
+
+  if whole_number(typed) is some(degrees) { return Temperature.whole(degrees) }
+  (before, some(decimals)) = typed.trim().cut('.') else return none
   if before.trim().size != before.size or decimals.size > 2 { return none }
 
   degrees = try whole_number(before)
@@ -51,10 +54,4 @@ fn Temperature.written(self, write: fn(Int) -> Text) -> Text {
     1 => "{before}.{fraction / 10}"
     else => "{before}.{fraction.zero_pad(2)}"
   }
-}
-
-// A day's temperature gets to Route study by being written in a field.
-pub proof fn a_written_temperature_reads_back(temperature: Temperature) {
-  require temperature.hundredths.abs() <= 100_000_000
-  claim Temperature.read(temperature.plain()) == temperature
 }

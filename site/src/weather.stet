@@ -7,7 +7,8 @@ import ./plan { Load }
 import ./route { End, Route, Stop, a_written_number_reads_back, whole_number }
 import ./sale_laws { uses }
 import ./study { Leg, Study, study_for }
-import ./temperature { Temperature, a_written_temperature_reads_back }
+import ./temperature { Temperature }
+import ./temperature_laws { a_written_temperature_reads_back }
 
 // The airports that a list's two columns of temperatures are for.
 pub data Pair { first: Airport, second: Airport }
