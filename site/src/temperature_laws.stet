@@ -12,9 +12,6 @@ pub proof fn decimals_are_read_as_written(degrees: Int, decimals: Str, fraction:
   claim reads_as("-{degrees}.{decimals}", -value, decimals.size)
 
   number_reads_back(degrees, 0)
-  int_reads_back(degrees, 0)
-  int_reads_back(-degrees, 0)
-  prove "-{degrees}".to_int() == -degrees
   read_around_the_point("{degrees}", decimals, degrees, fraction)
   read_around_the_point("-{degrees}", decimals, -degrees, fraction)
 }
@@ -64,7 +61,6 @@ proof fn read_around_the_point(before: Str, decimals: Str, degrees: Int, fractio
   typed = "{before}.{decimals}"
   plain_text_is_read_as_it_is(before)
   plain_text_is_read_as_it_is(typed)
-  prove typed[before.size] == '.'
   prove typed.to_int() is none
   cut_join(before, '.', decimals)
 }
@@ -78,7 +74,5 @@ proof fn plain_text_is_read_as_it_is(text: Str) {
   claim text.trim() == text and not text.starts_with("−")
   claim whole_number(text) == text.to_int()
 
-  prove text.trim() == text
   prove text.replace("−", "-") == text
-  prove text.replace(",", "") == text
 }
