@@ -69,16 +69,19 @@ Two rules always hold:
 - The wind is steady and along the route, so a headwind out is a tailwind back. A diversion is always flown into it.
 - The runway table goes by temperature and by elevation, up to 2,000 m. Runway length, wet runways, landing distance and balance are left out.
 - If a condition at either end is outside the table, neither direction gets an estimate. Nor does a table that contradicts itself, such as one in which a hotter runway lifts more.
+- A band's name in the diagram keeps to the wider side of the route's upright line. Where there's too little room, only the legend has it.
 - Everything is planned in whole numbers. Fuel is rounded up, so a part can be 1 kg over a sum that comes out even by hand, and what a runway allows is rounded down. That can cost seats but never adds one, so it gets no warning.
 
 ## The rules, and how they're checked
 
 ### Proved
 
-These hold for every table and route that can be typed, of the plans and lines that the page is handed. The main claims are in site/src/promises.stet, readings.stet, study.stet, envelope.stet, season.stet and sale_laws.stet.
+These hold for every table and route that can be typed, of the plans and lines that the page is handed. The main claims are in site/src/promises.stet, readings.stet, study.stet, runway_laws.stet, envelope.stet, season.stet and sale_laws.stet.
 
 - **Each direction is the one that was typed.** It has the typed table and distance, the wind with its own sign, its own end's runway and the far end's diversion.
 - **No plan is over a limit:** the takeoff weight, what the runway allows, the landing weight, the zero-fuel weight or the tanks' capacity.
+- **A temperature is planned as the whole degree at or just above it.** So no takeoff is heavier than the straight line between the runway table's rows allows at the very temperature that was typed.
+- **Any whole number is still read as that temperature,** and two ways of writing one temperature, such as 44 and 44.0, give the same plans.
 - **Reserve fuel is never traded for payload.** Every plan has all three reserves, worked out with its own payload on board, and more payload never means less of any of them.
 - **A plan lands with its reserves, on any burn table.** Flown forward a kilogram at a time, it lands at the planned weight. If it's late and then diverts, the final reserve is still whole, and lasts for its time.
 - **The table is read as it's written.** The burn is on the straight line between its two rows, rounded up. What a runway allows is read by elevation and then by temperature, and is rounded down each time.
@@ -86,7 +89,7 @@ These hold for every table and route that can be typed, of the plans and lines t
 - **Passengers are whole people with their bags,** and fit the seats, as the cargo fits the hold.
 - **Nothing is left behind that could go.** One more passenger would break a limit even with no cargo, and so would one more kilogram of cargo, unless the seats or the hold are full. A flight is only refused if it can't fly empty.
 - **The limit that's named is one that binds.** Unless the aircraft is full, a plan names just the limits that the next kilogram would break, or the next passenger if the hold is full. A refused flight names just those that it breaks when it's empty.
-- **There's an estimate exactly when** the table makes sense, and every entry is a whole number within the table's ends. Otherwise each fault in the table is listed, or if it has none, each wrong entry gets a warning, and no other does.
+- **There's an estimate exactly when** the table makes sense, and every entry can be read and is within the table's ends. A temperature is judged as it was typed, and not as it's planned. Otherwise each fault in the table is listed, or if it has none, each wrong entry gets a warning, and no other does.
 - **Worse conditions never carry more:** a longer route or diversion, a stronger headwind, or a hotter or higher runway.
 - **The charts' loads are true plans.** Each point that's worked out for the diagram, each step of the costs and each temperature's bar is the fullest load for its conditions, which are inside the table.
 - **The diagram's line is never out by more than 1% of the most that the aircraft can carry,** and runs from the shortest route to the last kilometre that can be flown.
@@ -103,16 +106,17 @@ These hold for every table and route that can be typed, of the plans and lines t
 
 - They count fuel in whole kilograms, each burned at the rate for its heaviest moment. "Could go" and "would break" go by that count. It asks for a few kilograms more than a continuous burn does. On the Sarus that can cost one seat. Where the tanks bind and the burn table is nearly level it can cost dozens, since a kilogram of fuel is then worth a seat or more.
 - Past its last row the burn table is taken to be level. No plan flies there, but a load that's too heavy to take off is judged that way against the other limits.
-- They start from the number that's read from each field. Of that reading, it's only proved that plain digits, with or without a minus, give their own number, up to a million.
+- They start from the number that's read from each field. Of that reading, it's only proved that plain digits, with or without a minus, give their own number, up to a million. So do a temperature's one or two decimals.
 - They end before anything is drawn. For the charts' sums and the season's, they don't rule out a panic.
 
 ### Only tested
 
 - That the count of kilograms matches a continuous burn. On generated burn tables with sharp bends it's never short, and leaves about 2 kg over at most, plus 1 kg for each hour. Tests also compare it with Breguet's range equation, and fly plans forward in steps of seconds.
-- Reading commas and spaces in a number, and refusing what isn't one. Every placing of commas is tried, for up to ten digits.
+- Reading commas and spaces in a number, and refusing what isn't one, such as "43." or "43.625". Every placing of commas is tried, for up to ten digits.
+- That a route, a table and a season which an earlier version saved still open.
 - That the original never stands in for a saved table or route without a notice, that Restore's table can be brought back, and that the route study says that the table is edited exactly when it is. Runs of edits, Restore, Bring back, Undo and reloads are compared with a model of those rules, in two tabs.
 - Which airports the days are tied to, and whether those are the route's. Every pair of airports is tried.
-- The season's saving, Undo and notice, in one tab and two, and its chart, its download and picking a day. What to sell is also compared with a slow model in site/src/sale.tests, which weighs each load against each day's limits.
+- The season's saving, Undo and notice, in one tab and two, and its chart, its sorting, its download and picking a day. What to sell is also compared with a slow model in site/src/sale.tests, which weighs each load against each day's limits.
 - Which limit each stretch of the diagram is named for, and the words of the advice and the warnings.
 - All that the page shows, edits, undoes and saves. Page tests read the figures back, and compare them with sums done by hand or with site/src/model.tests. That's a plain planner in floating point, which shares only its types and the Sarus's table with the real one.
 
@@ -127,7 +131,7 @@ It's all in site/src, with each file's tests and styles beside it.
 | The aircraft | sheet (as typed), aircraft (once it's checked), curve |
 | One flight | flight, burn, endurance, fuel, limits, plan |
 | What's proved of it | promises, readings, and the files that end in _laws |
-| The route | airports, route, study, envelope, what_if |
+| The route | airports, route, temperature, study, envelope, what_if |
 | The season | days, weather, sale, season, season_csv, invented |
 | The state | desk, season_desk, typing |
 | The views | app, and the files that it imports |
