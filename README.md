@@ -76,38 +76,53 @@ Two rules always hold:
 
 ### Proved
 
-These hold for every table and route that can be typed, of the plans and lines that the page is handed. The main claims are in site/src/promises.stet, readings.stet, study.stet, runway_laws.stet, envelope.stet, season.stet and sale_laws.stet.
+These hold for every table and route that can be typed, with the gaps that are listed under "Where the proofs stop". The main claims are in site/src/promises.stet, readings.stet, study.stet, runway_laws.stet, envelope.stet, season.stet and sale_laws.stet.
 
+What's typed:
+
+- **There's an estimate exactly when** the table makes sense, and every entry can be read and is inside the table. A temperature is judged before it's rounded. If there's no estimate, each fault in the table is listed. If the table has none, just the wrong entries get warnings.
 - **Each direction is the one that was typed.** It has the typed table and distance, the wind with its own sign, its own end's runway and the far end's diversion.
-- **No plan is over a limit:** the takeoff weight, what the runway allows, the landing weight, the zero-fuel weight or the tanks' capacity.
-- **A temperature is planned as the whole degree at or just above it.** So no takeoff is heavier than the straight line between the runway table's rows allows at the very temperature that was typed.
-- **Any whole number is still read as that temperature,** and two ways of writing one temperature, such as 44 and 44.0, give the same plans.
-- **Reserve fuel is never traded for payload.** Every plan has all three reserves, worked out with its own payload on board, and more payload never means less of any of them.
-- **A plan lands with its reserves, on any burn table.** Flown forward a kilogram at a time, it lands at the planned weight. If it's late and then diverts, the final reserve is still whole, and lasts for its time.
-- **The table is read as it's written.** The burn is on the straight line between its two rows, rounded up. What a runway allows is read by elevation and then by temperature, and is rounded down each time.
-- **The times are right,** rounded up to the second. The trip and the diversion each have the minutes for climb and landing.
-- **Passengers are whole people with their bags,** and fit the seats, as the cargo fits the hold.
-- **Nothing is left behind that could go.** One more passenger would break a limit even with no cargo, and so would one more kilogram of cargo, unless the seats or the hold are full. A flight is only refused if it can't fly empty.
-- **The limit that's named is one that binds.** Unless the aircraft is full, a plan names just the limits that the next kilogram would break, or the next passenger if the hold is full. A refused flight names just those that it breaks when it's empty.
-- **There's an estimate exactly when** the table makes sense, and every entry can be read and is within the table's ends. A temperature is judged as it was typed, and not as it's planned. Otherwise each fault in the table is listed, or if it has none, each wrong entry gets a warning, and no other does.
-- **Worse conditions never carry more:** a longer route or diversion, a stronger headwind, or a hotter or higher runway.
-- **The charts' loads are true plans.** Each point that's worked out for the diagram, each step of the costs and each temperature's bar is the fullest load for its conditions, which are inside the table.
-- **The diagram's line is never out by more than 1% of the most that the aircraft can carry,** and runs from the shortest route to the last kilometre that can be flown.
-- **The load to sell can go on at least your share of the days, and no fuller load can,** for all days and for each month that has days. That's judged by each day's limits, with every day in the count. There's no figure only if no load can.
-- **The counts beside it are right:** the days, those with no estimate, the short days and the passengers that they leave behind.
-- **Each day that's read has Route study's answer** for the route in that day's weather. No flight gets the other airport's temperature, or the wind the wrong way round, for numbers up to a million.
-- **A season has figures exactly when** its list is accepted and has days, they're for the route's airports, the share is from 50 to 100, and the table and all of the route but its weather are right.
-- **An accepted list has a day for each line that isn't skipped,** and at most 2,000, in date order with no date twice. Which lines are skipped, how each is read, and that every good list is accepted, are only tested.
+- **A temperature is rounded up to a whole degree.** So no takeoff is heavier than the runway table allows at the very temperature that was typed.
+- **A whole temperature gives the same plans** as 44, 44.0 or 44.00.
 - **Choosing an airport leaves the other end and the wind alone.**
 - **A table reads back exactly from the text that's saved or put by,** whatever its faults. Storing and fetching that text is only tested.
+
+Each flight:
+
+- **No plan is over a limit:** the takeoff weight, what the runway allows, the landing weight, the zero-fuel weight or the tanks' capacity.
+- **Reserve fuel is never traded for payload.** Every plan has all three reserves, worked out with its own payload on board, and more payload never means less of any of them.
+- **A plan lands with its reserves, on any burn table.** Flown forward a kilogram at a time, it lands at the planned weight. If it uses its contingency and then diverts, the final reserve is still whole, and lasts for its time.
+- **The table is read along straight lines between its rows.** The burn is rounded up. What a runway allows is read by elevation and then by temperature, and is rounded down each time.
+- **The times are right,** rounded up to the second. The trip and the diversion each have the minutes for climb and landing.
+- **Passengers are whole people with their bags,** and fit the seats, as the cargo fits the hold.
+- **Nothing is left behind that could go,** apart from what rounding costs. One more passenger would break a limit even with no cargo, and so would one more kilogram of cargo, unless the seats or the hold are full. A flight is only refused if it can't fly empty.
+- **The limit that's named is one that binds.** Unless the aircraft is full, a plan names just the limits that the next kilogram would break, or the next passenger if the hold is full. A refused flight names just those that it breaks when it's empty.
+- **Worse conditions never carry more:** a longer route or diversion, a stronger headwind, or a hotter or higher runway.
+- **Route study's charts have true loads.** Each point that's worked out for the diagram, each step of the costs and each temperature's bar is the fullest load for its conditions.
+- **The diagram's line is never out by more than 1% of the most that the aircraft can carry.** It runs from the shortest route to the last kilometre in the table that can be flown.
 - **Working out the two plans always ends, and never panics.**
+
+The season:
+
+- **There are figures exactly when** the list is accepted and has days, they're for the route's airports, the share is from 50 to 100, and the table, the distance, the elevations and the diversions are all valid.
+- **An accepted list has a day for each line that isn't skipped,** and at most 2,000, in date order with no date twice.
+- **Each day has Route study's answer** for the route in that day's weather. Each flight gets its temperature and its wind as the headings over the list say.
+- **The load to sell can go on at least your share of the days, and no fuller load can,** for all days and for each month that has days. Days with no estimate count toward the total. There's no figure only if no load can go that often.
+- **The counts beside it are right:** the days, those with no estimate, the short days and the passengers that they leave behind. A day isn't short if it only leaves cargo behind, or has no estimate.
 
 ### Where the proofs stop
 
-- They count fuel in whole kilograms, each burned at the rate for its heaviest moment. "Could go" and "would break" go by that count. It asks for a few kilograms more than a continuous burn does. On the Sarus that can cost one seat. Where the tanks bind and the burn table is nearly level it can cost dozens, since a kilogram of fuel is then worth a seat or more.
-- Past its last row the burn table is taken to be level. No plan flies there, but a load that's too heavy to take off is judged that way against the other limits.
-- They start from the number that's read from each field. Of that reading, it's only proved that plain digits, with or without a minus, give their own number, up to a million. So do a temperature's one or two decimals.
-- They end before anything is drawn. For the charts' sums and the season's, they don't rule out a panic.
+"Could go", "fullest", "binds" and "can't fly" are all judged after two roundings. Neither adds a seat, but both can cost some:
+
+- **The temperature is the rounded one.** On the starting route, 45.01 °C gives 144 seats, where the table would allow 150.
+- **Fuel is counted in whole kilograms,** each burned at the rate for its heaviest moment. That asks for a few kilograms more than a continuous burn does, which on the Sarus can cost one seat. Where the tanks bind and the burn table is nearly level, it can cost dozens, or refuse a flight that could go nearly full.
+
+The other gaps:
+
+- **It isn't proved that the days stay with the airports that you meant.** The proofs go by the airports in the headings over the list. If you empty the list and get the days back by Ctrl+Z or a paste, they're tied afresh to From and To, with no warning (bug 1 in REVIEWS.md).
+- **Reading what's typed is mostly only tested.** It's proved that plain digits give their own number, up to a million, with or without a minus or a temperature's decimals. In Season, it's only tested which lines are skipped, how a line becomes a day, and that every good list is accepted.
+- **The proofs end before anything is drawn.** For the charts' sums and the season's, they don't rule out a panic.
+- **Past its last row, the burn table is taken to be level.** No plan flies there, but a load that's too heavy to take off is judged that way against the other limits.
 
 ### Only tested
 
