@@ -47,3 +47,53 @@ Each of these was seen. They follow README.md, or it's silent, but they could hu
 - **Rounding a temperature up can cost six seats.** 45.01 °C at Delhi gives 144, where the table's straight line allows 150. This is README.md's open question.
 - **A nearly level burn table can refuse a flight that could go.** Give it just two rows, 2,400 kg an hour at 40,000 kg and 2,401 at 80,000, with 20 °C at Delhi and 3,646 km. DEL → TRV "can't fly this, even empty", where a continuous burn carries 170. With 2,440 for 2,401 and 3,603 km, it gives 150 seats for 161.
 - **Passing through another airport in From or To replaces typed figures.** Type 2500 km and 46.5 °C at Delhi, and press Down and then Up in From. It's Delhi again, with 2,230 km and 44 °C.
+
+## 2027-01-09, at 11b4716
+
+A second look at the same code, where the first didn't go. There are four more bugs. In each, the page plans from a figure that she didn't mean, and gives no warning. I found no wrong sum.
+
+**What I tried,** on the released page in Chromium. Touch was emulated, and I had no real phone.
+
+- Taps, swipes and double clicks, and Ctrl+Z on each screen.
+- Leaving an open cell by each of the table's buttons, another screen or another tab. Copying a grid and pasting it back, and a runway table of 121 rows.
+- 1,500 random changes to the route in one visit. For all 2,950 flights, the card, the seat map, the diagram, the costs, the bars, the advice, the fuel and the gauges agreed with each other. The diagram's line was never more than 11 kg from its dot.
+- In Season's list, Tab, an input method, other line endings, the same days twice, and a shorter list while a later page of days is on show.
+- The examples' "Bring it back", the browser's Back, and dark mode.
+
+Each case starts from a first visit, and "the five days" are those above.
+
+### Bugs
+
+**1. On a touch screen, tapping the next cell throws away the figure that was just typed.**
+
+- Input: at 390 or 820 pixels wide, open Aircraft table. Tap One passenger's 75 and change it to 85. Without pressing Enter, tap Their bags' 20, change it to 25, and press Enter.
+- Right answer: 85 and 25, and 133 seats on DEL → TRV. That's what a mouse gives at 820 pixels. A tap outside the grid keeps what was typed too, and the page says "tap a number to change it".
+- What it did: One passenger went back to 75, with no message and no step of Undo. DEL → TRV has **147 seats**.
+- The runway and burn tables do the same, and so does a tap on a row's label. A page test shows it too, with `open_phone()` and `tab.tap`.
+
+**2. A double click on a day in Season can change the route's distance.**
+
+- Input: in a window of 1,280 by 900, paste the five days and scroll to the bottom. In "Each day", double-click the last two digits of 2026-05-03.
+- Right answer: 2,230 km in that day's weather, with 144 seats and 74 kg on DEL → TRV, as one click gives. README.md says that picking a day opens Route study in its weather, as one step of Undo, and the page teaches the double click in Aircraft table.
+- What it did: the distance became **200 km**, and DEL → TRV has 180 seats and 2,900 kg. Season now sells that both ways, with "No short day", and it's the same after a reload.
+- The chart's bars do it too. With the chart's top 560 pixels down the window, 2 May's bar gave 1,750 km and 170 seats, where 155 is right. It happens wherever Route study's diagram comes up under the pointer, and I also saw it at 1,366 by 768 and 1,920 by 950.
+
+**3. Ctrl+Z in the aircraft table or in Season's list takes a digit off the route.**
+
+- Input: in a window of 900 by 700, type 2500 as the distance. In Aircraft table, click Empty weight's 41,000, type 42000 and press Enter. Press Ctrl+Z.
+- Right answer: the route stays at 2,500 km, since she's working in the table and README.md gives each its own Undo. DEL → TRV has 146 seats if the change is taken back, or 135 if the key does nothing.
+- What it did: the empty weight stayed at 42,000, and the distance became **250 km**. DEL → TRV has 180 seats and 1,900 kg, after a reload too. At that size the distance is out of sight, and the page doesn't scroll to it.
+- Likewise, 47 °C at Delhi becomes 4 °C. Or type 2500, press Season's "Try an invented summer", click in the list and press Ctrl+Z. The days stay, and all days sell 180 seats out in place of 144.
+
+**4. In a narrow window, a double click can open the cell above** (minor).
+
+- Input: with a mouse at 360 or 390 pixels wide, double-click One passenger's 75 and change it to 85. Without pressing Enter, double-click Their bags' 20, and type 45 over what's there.
+- Right answer: Their bags opens, as it does from 430 pixels up, and the two figures are 85 and 45.
+- What it did: One passenger opened again, so they're 45 and 20, and DEL → TRV has 180 seats.
+
+### For the owner to decide
+
+- **Scrolling with a finger that starts on a slider changes its figure.** At 390 pixels, a swipe up from the middle of Delhi's slider scrolled the page, and made 44 °C into 25 °C and 155 seats into 180. In Season, a swipe from the distance's slider made it 1,270 km, and the five days sold 175 seats in place of 144. That's how Chromium's sliders work, but the diagram ignores such a swipe.
+- **A cell that can't be read is dropped if she goes straight to another screen.** Type 62000.5 as the sea-level weight at 45 °C, and click Route study. It shows 155 seats from the old 66,800, and nothing says that her figure was refused.
+- **The route's Undo joins separate changes to one field.** Type 2500 km, paste days into Season, type 2700 km, and press the route's Undo. It goes to 2,230, and Redo to 2,700, so 2,500 can't be had again. Two separate clicks on the diagram are one step too.
+- **Nothing marks the invented summer as invented** once it's in the list. After a reload it looks like her own records.
