@@ -13,6 +13,9 @@ pub fn cargo(tab: BrowserTab) -> List<Text> { tab.texts(css(".cargo b")) }
 // What the model says that `seats` should show for one of the Sarus's flights.
 pub fn worked_seats(flight: Flight) -> Text { "{worked(flight).passengers} of 180 seats" }
 
+// Each direction's load, from the summary that stays in view.
+pub fn effect(tab: BrowserTab) -> List<Text> { tab.texts(css(".effect span")) }
+
 pub fn verdicts(tab: BrowserTab) -> List<Text> { tab.texts(css(".verdict h3")) }
 
 pub fn warnings(tab: BrowserTab) -> List<Text> { tab.texts(css(".no-estimate li")) }

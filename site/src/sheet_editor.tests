@@ -1,7 +1,7 @@
 import json
 import test_tabs { BrowserTab, css, open_blank_tab, open_tab }
 import ./model { from_delhi, worked }
-import ./reading { seats, warnings }
+import ./reading { effect, seats, warnings }
 import ./sheet { Sheet, sarus }
 
 with test_tabs
@@ -18,7 +18,6 @@ fn edit_cell(tab: BrowserTab, selector: Str, shown: Str, typed: Str) {
   tab.press("enter")
 }
 
-fn effect(tab: BrowserTab) -> List<Text> { tab.texts(css(".effect span")) }
 fn notes(tab: BrowserTab) -> List<Text> { tab.texts(css(".effect small")) }
 
 test "a changed figure changes the plan at once, and outlasts a reload" {
