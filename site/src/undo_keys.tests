@@ -1,7 +1,8 @@
 // Ctrl+Z is the Undo of the part that she's working in, and changes nothing else.
 import test_tabs { BrowserTab, css, open_tab }
+import ./editing { set_figure }
 import ./reading { effect }
-import ./seasons { headings, open_five_days, reasons, reload_season, sales }
+import ./seasons { add_line, headings, open_five_days, reasons, reload_season, sales, set_share }
 import ./summers { five_days }
 
 with test_tabs
@@ -66,4 +67,114 @@ test "the list and the route each take back their own change, whichever was made
   tab.click("Distance")
   tab.press("ctrl+z")
   expect (tab.value("Days"), tab.value("Distance")) == ("2026-05-01 40 32 0", "2230")
+}
+
+// Each is named for its key in the browser's storage.
+type Part = route | aircraft | season
+
+// With no part, the keys have nothing to change there.
+table Place   | screen: Str      | selector: Str                    | part: Part? {
+  field       | "Route study"    | "[aria-label=Distance]"          | :route
+  airport     | "Season"         | "[aria-label=To]"                | :route
+  slider      | "Aircraft table" | "[aria-label^='Distance, sl']"   | :route
+  example     | "Season"         | ".examples button:last-child"    | :route
+  figures     | "Aircraft table" | "table[aria-label^=Weights]"     | :aircraft
+  runway      | "Aircraft table" | ".runway table"                  | :aircraft
+  burn        | "Aircraft table" | ".burn table"                    | :aircraft
+  restore     | "Aircraft table" | "header .row > :last-child"      | :aircraft
+  list        | "Season"         | "[aria-label=Days]"              | :season
+  share       | "Season"         | ".share input"                   | :season
+  list_button | "Season"         | ".day-list .row > :first-child"  | :season
+  download    | "Season"         | ".each-day header button"        | none
+  direction   | "Route study"    | ".segmented > :first-child"      | none
+  notice      | "Route study"    | ".edited button"                 | none
+  screens     | "Aircraft table" | "[aria-selected=true][role=tab]" | none
+}
+
+fn saved(tab: BrowserTab) -> List<Text?> { Part.all.map(part => tab.stored(:local, part.name)) }
+
+// It gives each part one step to undo.
+fn change_each_part(tab: BrowserTab, figure: Int) {
+  set_figure(tab, :bags, "{figure}")
+  tab.click("Season")
+  add_line(tab, "2026-07-{figure} 40 32 0")
+  tab.type("Distance", "{figure}00")
+}
+
+test "wherever she is, the keys take back and redo the last step of that part alone" {
+  set_time_limit(2m)
+  tab = open_five_days()
+  change_each_part(tab, 21)
+  tab.type("Wind on the way out", "15")
+  set_share(tab, "90")
+  earlier = saved(tab)
+  change_each_part(tab, 22)
+  later = saved(tab)
+
+  (undo, redo) = each(
+    ("ctrl+z", "ctrl+shift+z"),
+    ("ctrl+z", "ctrl+y"),
+    ("meta+z", "meta+shift+z"),
+    ("meta+z", "meta+y"),
+  )
+  for place in Place.all {
+    var undone = copy later
+    if place.part is some(part) { undone[Int(part)] = earlier[Int(part)] }
+    tab.click(place.screen)
+    tab.press_in(css(place.selector), undo)
+    expect (place, saved(tab)) == (place, undone)
+    tab.press(redo)
+    expect (place, saved(tab)) == (place, later)
+  }
+}
+
+test "with the focus nowhere, the keys change nothing" {
+  tab = open_five_days()
+  change_each_part(tab, 21)
+  before = saved(tab)
+  for screen in ["Route study", "Aircraft table", "Season"] {
+    tab.click(screen)
+    tab.click(css("footer", showing: "is invented"))
+    for key in ["ctrl+z", "ctrl+z", "ctrl+y"] {
+      tab.press(key)
+      expect saved(tab) == before
+    }
+  }
+}
+
+test "in an open cell, the keys change only its text, however often they're pressed" {
+  (tab, field) = (open_five_days(), css(".grids input"))
+  change_each_part(tab, 21)
+  before = saved(tab)
+  tab.click("Aircraft table")
+  tab.double_click(css(".grids b", text: each("41,000", "66,800", "2,760")))
+  shown = tab.value(field)
+  tab.press("end")
+  tab.press("5")
+  for (key, text) in [("ctrl+z", shown), ("ctrl+y", "{shown}5")] {
+    for _ in 0..3 {
+      tab.press(key)
+      expect tab.value(field) == text and tab.is_focused(field) and saved(tab) == before
+    }
+  }
+}
+
+// A control that has the focus could go on showing a figure that the page no longer plans from.
+test "a control shows what the keys have brought back, while it still has the focus" {
+  tab = open_five_days()
+  (label, key) = each(
+    ("Distance", "5"),
+    ("Distance, slider", "right"),
+    ("To", "up"),
+    ("Share of days", "5"),
+    ("Days", "5"),
+  )
+  before = tab.value(label)
+  tab.press_in(label, key)
+  after = tab.value(label)
+  expect after != before
+  tab.press("ctrl+z")
+  expect tab.value(label) == before
+  tab.press("ctrl+y")
+  expect tab.value(label) == after
 }
