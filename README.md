@@ -25,6 +25,8 @@ A number that's typed or pasted may have commas, either all in thousands (100,00
 
 The route, the table and the season are saved in the browser. Each has its own Undo, which lasts until the page is reloaded or another tab changes it.
 
+In the route's form, the aircraft table, or Season's list or share, Ctrl+Z does what that part's Undo does, and Ctrl+Shift+Z or Ctrl+Y what its Redo does. The same goes for ⌘. In an open cell they change only its text, and anywhere else nothing. Undo in the browser's own menus works only in an open cell.
+
 "Restore the original" first puts your table by in the browser, even if it has faults. If the browser can't keep it, you're told and nothing changes. One table is kept, until the next Restore replaces it. While the original is in use, "Bring back my table" brings it back, after a reload or in another tab too, unless it can't be read. Each is one step of Undo, and Undo and Redo leave the put-by table alone. Neither loses changes that another tab has saved.
 
 If a save can't be read, the page starts from the original table, the starting route or an empty season, and says so at the top of every screen. Each notice stays, through reloads too, until you change what it names or press its Carry on. A tab that's already open goes on showing what it had.
@@ -119,7 +121,7 @@ The season:
 
 The other gaps:
 
-- **It isn't proved that the days stay with the airports that you meant.** The proofs go by the airports in the headings over the list. If you empty the list and get the days back by Ctrl+Z or a paste, they're tied afresh to From and To, with no warning (bug 1 in REVIEWS.md).
+- **It isn't proved that the days stay with the airports that you meant.** The proofs go by the airports in the headings over the list. Days that are pasted into an empty list are tied to From and To, with no warning, even if they were just cut from it. Undo and Ctrl+Z bring them back with their own airports.
 - **Reading what's typed is mostly only tested.** It's proved that plain digits give their own number, up to a million, with or without a minus or a temperature's decimals. In Season, it's only tested which lines are skipped, how a line becomes a day, and that every good list is accepted.
 - **The proofs end before anything is drawn.** For the charts' sums and the season's, they don't rule out a panic.
 - **Past its last row, the burn table is taken to be level.** No plan flies there, but a load that's too heavy to take off is judged that way against the other limits.

@@ -14,6 +14,7 @@ import ./route_form { RouteForm }
 import ./season_screen { SeasonScreen }
 import ./sheet_editor { SheetEditor }
 import ./study { Leg }
+import ./undo_keys
 import ./what_if_panels { CostsPanel, HeatPanel }
 import ./words
 
@@ -47,7 +48,7 @@ view Page() {
       view label(tab) { {tab.label} }
     </tabs.Tabs>
   </header>
-  <main class="desk" data-screen={@screen}>
+  <main class="desk" data-screen={@screen} on.beforeinput={undo_keys.refuse_browser_undo(event)}>
     <UnreadNotices/>
     if @screen != :aircraft and desk.is_sheet_edited {
       <EditedNotice on.open={@screen = :aircraft}/>

@@ -107,6 +107,8 @@ pub fn undo_route() {
 }
 
 pub fn redo_route() {
+  // A key can ask for this while the button is disabled, and mustn't end the stroke then.
+  if not @can_redo_route { return }
   var later = newest_route()
   if @route_history.redo(edit later) { @saved_route.set(later) }
 }

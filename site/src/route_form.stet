@@ -5,10 +5,11 @@ import ./examples { Examples }
 import ./flight { span_of }
 import ./route { End, Field, condition_of }
 import ./study { warning_for }
+import ./undo_keys
 import ./words
 
 pub view RouteForm() {
-  <aside aria-label="Route">
+  <aside aria-label="Route" tabindex="-1" on.keydown={undo_keys.press(event, () => desk.undo_route(), () => desk.redo_route())}>
     <Tools/>
     <StopFields end={:home} label="From"/>
     <StopFields end={:away} label="To"/>

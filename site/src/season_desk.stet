@@ -72,6 +72,8 @@ pub fn step_back() {
 }
 
 pub fn step_forward() {
+  // A key can ask for this while the button is disabled, and mustn't end the stroke then.
+  if not @can_redo { return }
   var later = newest()
   if @history.redo(edit later) { save(later) }
 }

@@ -4,6 +4,7 @@ import widgets/toasts
 import ./desk
 import ./effect { Effect }
 import ./sheet_grids { BurnGrid, FiguresGrid, RunwayGrid }
+import ./undo_keys
 
 fn restore() {
   if desk.restore_sheet() { return }
@@ -19,9 +20,15 @@ fn bring_back() {
   toasts.show("The table has changed meanwhile, so it was left alone.", kind: :warning)
 }
 
+// In an open cell, the keys are for its text.
+fn press(event: KeyEvent) {
+  if event.in_text_field { return }
+  undo_keys.press(event, () => desk.undo_sheet(), () => desk.redo_sheet())
+}
+
 pub view SheetEditor() {
   <Effect/>
-  <section class="panel">
+  <section class="panel" tabindex="-1" on.keydown={press(event)}>
     <header>
       <hgroup>
         <h2>

@@ -1,6 +1,7 @@
 // The sheet's three tables, as spreadsheet grids.
 import fields
 import icons { Icon }
+import page
 import extra/data_table { Column }
 import extra/data_table/grid
 import widgets/toasts
@@ -14,9 +15,22 @@ fn numbers(field: Str, label: Str, width: data_table.Width? = none) -> Column {
   data_table.column(field, label, sortable: false, width: width, numeric: true)
 }
 
-// A phone has no double click and no keys to type over a cell with, so there one tap is enough.
-fn edit_if_tapped<T: fields.Fields + Owned + Copy>(cursor: grid.cursor<T>, event: PointerEvent) {
-  if event.touch and cursor.editing is none { _ = cursor.begin() }
+// What the three tables have in common.
+view SheetGrid<T: fields.Fields + Owned + Copy>(table: data_table.table<T>, cursor: grid.cursor<T>, label: Str, cell: view(T, Text), ...div) {
+  fn is_typing() -> Bool { page.exists("{page.id_selector(cursor.editor_id)}:focus") }
+
+  <grid.Grid
+    table={table}
+    cursor={cursor}
+    label={label}
+    cell={cell}
+    role="presentation"
+    // A phone has no double click and no keys to type over a cell with, so there one tap is enough.
+    on.click={if event.touch and cursor.editing is none { _ = cursor.begin() }}
+    // The browser may undo the keys of the cell that she's in, though of no other field.
+    on.beforeinput={if is_typing() { event.stop_propagation() }}
+    ...
+  />
 }
 
 // A line only knows its row by position, and the rows may have changed since it was drawn or its
@@ -55,11 +69,9 @@ pub view FiguresGrid() {
     }),
   )
 
-  <grid.Grid
+  <SheetGrid
     table={@table}
     cursor={@cursor}
-    role="presentation"
-    on.click={edit_if_tapped(@cursor, event)}
     label="Weights and figures"
   >
     view cell(line, field) {
@@ -74,7 +86,7 @@ pub view FiguresGrid() {
         </b>
       }
     }
-  </grid.Grid>
+  </SheetGrid>
 }
 
 pub view RunwayGrid() {
@@ -92,16 +104,14 @@ pub view RunwayGrid() {
     }),
   )
 
-  <grid.Grid
+  <SheetGrid
     table={@table}
     cursor={@cursor}
-    role="presentation"
-    on.click={edit_if_tapped(@cursor, event)}
     label="Runway table"
     class="runway"
   >
     view cell(line, field) { <b>{@table.cell_text(line, field)}</b> }
-  </grid.Grid>
+  </SheetGrid>
   if @cursor.cell is some(current) and @lines.get(current.line) is some(line) {
     <RowButtons
       name="{line.temperature} °C"
@@ -124,16 +134,14 @@ pub view BurnGrid() {
     }),
   )
 
-  <grid.Grid
+  <SheetGrid
     table={@table}
     cursor={@cursor}
-    role="presentation"
-    on.click={edit_if_tapped(@cursor, event)}
     label="Burn table"
     class="burn"
   >
     view cell(line, field) { <b>{@table.cell_text(line, field)}</b> }
-  </grid.Grid>
+  </SheetGrid>
   if @cursor.cell is some(current) and @lines.get(current.line) is some(line) {
     <RowButtons
       name="{line.weight} kg"

@@ -82,7 +82,7 @@ table Place   | screen: Str      | selector: Str                    | part: Part
   runway      | "Aircraft table" | ".runway table"                  | :aircraft
   burn        | "Aircraft table" | ".burn table"                    | :aircraft
   restore     | "Aircraft table" | "header .row > :last-child"      | :aircraft
-  list        | "Season"         | "[aria-label=Days]"              | :season
+  list        | "Season"         | "textarea"                       | :season
   share       | "Season"         | ".share input"                   | :season
   list_button | "Season"         | ".day-list .row > :first-child"  | :season
   download    | "Season"         | ".each-day header button"        | none
