@@ -75,7 +75,7 @@ fn as_typed(grid: Table) -> Sheet {
   sheet
 }
 
-type Leaving = next_cell | label | other_table | other_screen | swipe_from_next_cell
+type Leaving = next_cell | double_click | label | other_table | other_screen | swipe_from_next_cell
 
 fn press(tab: BrowserTab, target: Str, has_mouse: Bool) {
   if has_mouse { tab.click(target) } else { tab.tap(target) }
@@ -90,6 +90,7 @@ test "however she leaves a cell, its figure is kept, or is still there to correc
     tab.type(field, typed)
     match leaving {
       :next_cell => press(tab, cell(grid.next), has_mouse)
+      :double_click => tab.double_click(cell(grid.next))
       :label => press(tab, css(".grids td", text: grid.beside), has_mouse)
       :other_table => press(tab, cell(grid.elsewhere), has_mouse)
       :other_screen => press(tab, "Route study", has_mouse)

@@ -15,9 +15,36 @@ fn numbers(field: Str, label: Str, width: data_table.Width? = none) -> Column {
   data_table.column(field, label, sortable: false, width: width, numeric: true)
 }
 
+// The grid's words for a figure that it couldn't read.
+const not_kept = "wasn't kept."
+
 // What the three tables have in common.
-view SheetGrid<T: fields.Fields + Owned + Copy>(table: data_table.table<T>, cursor: grid.cursor<T>, label: Str, cell: view(T, Text), ...div) {
+view SheetGrid<T: fields.Fields + Owned + Copy>(
+  table: data_table.table<T>,
+  cursor: grid.cursor<T>,
+  label: Str,
+  cell: view(T, Text),
+  ...div,
+) {
   fn is_typing() -> Bool { page.exists("{page.id_selector(cursor.editor_id)}:focus") }
+
+  fn click(event: PointerEvent) {
+    // Opening a cell wipes the grid's own message about the one that was left.
+    is_opening = event.touch or event.click_count == 2
+    if is_opening and cursor.news.ends_with(not_kept) { toasts.show(cursor.news, kind: :warning) }
+
+    // A phone has no double click and no keys to type over a cell with, so there one tap is enough.
+    if event.touch and cursor.editing is none { _ = cursor.begin() }
+  }
+
+  // Leaving a cell keeps its figure, so one that's open when the screen goes couldn't be read.
+  task warn_of_open_cell {
+    on_exit(() => {
+      if cursor.editing is some(open) { toasts.show("“{open.text}” {not_kept}", kind: :warning) }
+    })
+
+    await sleep(forever)
+  }
 
   <grid.Grid
     table={table}
@@ -25,8 +52,10 @@ view SheetGrid<T: fields.Fields + Owned + Copy>(table: data_table.table<T>, curs
     label={label}
     cell={cell}
     role="presentation"
-    // A phone has no double click and no keys to type over a cell with, so there one tap is enough.
-    on.click={if event.touch and cursor.editing is none { _ = cursor.begin() }}
+    on.click={click(event)}
+    // A tap's mousedown comes after its pointerup, so the grid would go on dragging out a block,
+    // and the next touch would close the open cell without keeping it.
+    on.mouseup={cursor.end_drag()}
     // The browser may undo the keys of the cell that she's in, though of no other field.
     on.beforeinput={if is_typing() { event.stop_propagation() }}
     ...
@@ -69,11 +98,7 @@ pub view FiguresGrid() {
     }),
   )
 
-  <SheetGrid
-    table={@table}
-    cursor={@cursor}
-    label="Weights and figures"
-  >
+  <SheetGrid table={@table} cursor={@cursor} label="Weights and figures">
     view cell(line, field) {
       match field {
         "figure" => "{line.figure.label}"
@@ -104,12 +129,7 @@ pub view RunwayGrid() {
     }),
   )
 
-  <SheetGrid
-    table={@table}
-    cursor={@cursor}
-    label="Runway table"
-    class="runway"
-  >
+  <SheetGrid table={@table} cursor={@cursor} label="Runway table" class="runway">
     view cell(line, field) { <b>{@table.cell_text(line, field)}</b> }
   </SheetGrid>
   if @cursor.cell is some(current) and @lines.get(current.line) is some(line) {
@@ -134,12 +154,7 @@ pub view BurnGrid() {
     }),
   )
 
-  <SheetGrid
-    table={@table}
-    cursor={@cursor}
-    label="Burn table"
-    class="burn"
-  >
+  <SheetGrid table={@table} cursor={@cursor} label="Burn table" class="burn">
     view cell(line, field) { <b>{@table.cell_text(line, field)}</b> }
   </SheetGrid>
   if @cursor.cell is some(current) and @lines.get(current.line) is some(line) {
