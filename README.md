@@ -53,7 +53,7 @@ Two rules always hold:
 
 **The days.** Paste or type up to 2,000, one to a line and in any order: the date (2026-05-14), the temperature at each airport, and the wind from the first to the second, with tabs or spaces between. Blank lines are skipped, and so is the first other line if it has no digits. Each line that can't be read, or has an impossible or repeated date, gets a warning with its number.
 
-**Each day** takes the route's distance, elevations and diversions, and the current table. The route's own temperatures and wind play no part. A day outside the table has its warning, and no estimate either way. The chart's line and its short days are those for all days together. Picking a day opens Route study in its weather, as one step of the route's Undo. Download saves the days, their loads and their warnings as CSV, in date order.
+**Each day** takes the route's distance, elevations and diversions, and the current table. The route's own temperatures and wind play no part. A day outside the table has its warning, and no estimate either way. The chart's line and its short days are those for all days together. Picking a day opens Route study in its weather, as one step of the route's Undo. A double click or tap does the same, since presses at that spot are ignored for half a second, as they are after one on a toast. Download saves the days, their loads and their warnings as CSV, in date order.
 
 **What to sell** is the fullest load, passengers first, that can go on your share of the days, which is a whole percentage from 50 to 100. It's given for all days, and for each calendar month with all years together. A day with no estimate, or that can't be flown, counts as one on which no load goes. A short day has an estimate but can't take the passengers. One that can't be flown is always short, and leaves everyone, even if that's nobody.
 

@@ -4,6 +4,7 @@ import widgets/toasts
 import widgets/tooltips
 import ./desk
 import ./diagram { Diagram }
+import ./double_press
 import ./effect { Effect }
 import ./fuel_panel { FuelPanel }
 import ./leg_card { LegCard }
@@ -68,7 +69,9 @@ view Page() {
   <footer>
     "The Sarus 180 is invented, and the airports' figures are approximate. Don't plan a real flight with this."
   </footer>
-  <toasts.ToastList/>
+  <double_press.Cover/>
+  // The list doesn't hear the click on a button that closes its toast.
+  <toasts.ToastList on.mousedown={double_press.absorb(event)}/>
   <tooltips.Tooltips delay={50ms}/>
 }
 

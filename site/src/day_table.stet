@@ -6,6 +6,7 @@ import markup
 import extra/data_table
 import ./days { Day }
 import ./desk
+import ./double_press
 import ./limits { Limit }
 import ./route { End }
 import ./season { Figures }
@@ -54,7 +55,15 @@ pub view DayTable(figures: Figures, on.pick: Day) {
       view cell(line, field) {
         answer = figures.answers.get(line.position) else return
         match field {
-          "date" => <button class="link" on.click={on.pick(answer.day)}>{line.date}</button>
+          "date" => <button
+            class="link"
+            on.click={
+              double_press.absorb(event)
+              on.pick(answer.day)
+            }
+          >
+            {line.date}
+          </button>
           "first" => "{celsius(answer.day.first)}"
           "second" => "{celsius(answer.day.second)}"
           "wind" => "{number(line.wind)} km/h"

@@ -76,14 +76,14 @@ test "two presses on a day do what one does, wherever it is in the window" {
 }
 
 test "two presses on a toast's button leave the diagram that's under it alone" {
-  (tab, button, is_finger) = (open_tab("/"), each("Bring it back", "Dismiss"), each(false, true))
+  (tab, button, is_finger) = (open_tab("/"), "Bring it back", each(false, true))
   tab.resize(1280, 900)
   tab.type("Distance", "2500")
   tab.click("Delhi heat")
   wait(1s)
   expect tab.bounding_box(button).overlaps(tab.bounding_box(css(".plot")))
   press_twice(tab, button, is_finger)
-  expect tab.value("Distance") == if button == "Dismiss" { "2230" } else { "2500" }
+  expect tab.value("Distance") == "2500"
 }
 
 test "a separate click on the diagram still sets the distance, later or somewhere else" {

@@ -4,6 +4,7 @@ import time
 import ./axis { Axis }
 import ./days { Day }
 import ./desk
+import ./double_press
 import ./route { End }
 import ./sale { shortfall }
 import ./season { Figures }
@@ -102,7 +103,10 @@ view Chart(figures: Figures, start: End, on.pick: Int) {
                   role="presentation"
                   data-mark={bar.mark}
                   data-tip={bar.tip}
-                  on.click={on.pick(bar.position)}
+                  on.click={
+                    double_press.absorb(event)
+                    on.pick(bar.position)
+                  }
                 >
                   <i style.height="{@axis.percent(bar.seats)}%"></i>
                 </div>
