@@ -1,0 +1,52 @@
+// A finger that scrolls the page changes nothing, whatever it starts on.
+import test_tabs { BrowserTab, css, open_blank_tab }
+import ./reading { effect }
+
+with test_tabs
+
+const heat_slider = "Temperature at Delhi, slider"
+
+fn open_phone() -> BrowserTab {
+  tab = open_blank_tab()
+  tab.add_touch_screen()
+  tab.resize(390, 800)
+  tab.visit("/")
+  tab
+}
+
+// Swipes 200 pixels up from the middle of the target.
+fn swipe(tab: BrowserTab, target: Str) {
+  box = tab.bounding_box(target)
+  (x, y) = (box.width / 2.0, box.height / 2.0)
+  tab.finger_down(target, x, y)
+  before = tab.bounding_box(css("html")).y
+  tab.finger_move(target, x, y - 200.0)
+  tab.finger_up()
+  expect tab.bounding_box(css("html")).y < before - 100.0
+}
+
+test "a swipe from a slider leaves its figure alone" {
+  tab = open_phone()
+  swipe(tab, each(heat_slider, "Distance, slider"))
+  expect (tab.value("Temperature at Delhi"), tab.value("Distance")) == ("44", "2230")
+  expect (tab.value(heat_slider), tab.value("Distance, slider")) == ("44", "2230")
+  expect effect(tab)[0] == "DEL → TRV 155 seats, 7 kg of cargo"
+  expect tab.is_disabled("Undo on the route")
+}
+
+test "a tap or a sideways drag still sets a slider, as one step" {
+  (tab, is_drag) = (open_phone(), each(false, true))
+  box = tab.bounding_box(heat_slider)
+  (middle, y) = (box.width / 2.0, box.height / 2.0)
+  tab.finger_down(heat_slider, if is_drag { box.width * 0.86 } else { middle }, y)
+  if is_drag { tab.finger_move(heat_slider, middle, y) }
+
+  // The answer follows the finger.
+  expect effect(tab)[0] == "DEL → TRV 180 seats, 2,712 kg of cargo"
+  tab.finger_up()
+  tab.tap("Undo on the route")
+  expect tab.value(heat_slider) == "44" and tab.is_disabled("Undo on the route")
+  tab.tap("Redo on the route")
+  tab.reload()
+  expect tab.value("Temperature at Delhi") == "25"
+}
