@@ -1,5 +1,5 @@
 // A finger that scrolls the page changes nothing, whatever it starts on.
-import test_tabs { BrowserTab, css, open_blank_tab }
+import test_tabs { BrowserTab, css, open_blank_tab, open_tab }
 import ./reading { effect }
 
 with test_tabs
@@ -49,4 +49,56 @@ test "a tap or a sideways drag still sets a slider, as one step" {
   tab.tap("Redo on the route")
   tab.reload()
   expect tab.value("Temperature at Delhi") == "25"
+}
+
+// All that a finger can set a figure on without lifting.
+const draggables: List<Text> = [
+  heat_slider,
+  "Temperature at Thiruvananthapuram, slider",
+  "Distance, slider",
+  "Wind on the way out, slider",
+  css(".plot"),
+]
+
+type Before = first_visit | between_steps | undone | unread
+
+test "no swipe changes what the page shows or has saved, or what Undo and Redo will do" {
+  set_time_limit(2m)
+  (tab, before) = (open_phone(), Before.all[each(0..Before.all.size)])
+  match before {
+    :first_visit => {}
+    :between_steps => {
+      tab.type("Temperature at Delhi", "45.75")
+      tab.type("Distance", "2,235")
+    }
+    :undone => {
+      tab.type("Distance", "2500")
+      tab.tap("Undo on the route")
+    }
+    :unread => {
+      tab.store(:local, "route", "[1, 2")
+      tab.reload()
+    }
+  }
+
+  (shown, stored) = (tab.screen(), tab.stored(:local, "route"))
+  for target in draggables {
+    swipe(tab, target)
+    expect (target, tab.stored(:local, "route")) == (target, stored) and tab.screen() == shown
+  }
+
+  if before is :between_steps | :undone {
+    tab.click(if before == :undone { "Redo on the route" } else { "Undo on the route" })
+    expect tab.value("Distance") == if before == :undone { "2500" } else { "2230" }
+  }
+}
+
+test "nor does one end another tab's Undo" {
+  set_time_limit(2m)
+  (tab, other) = (open_phone(), open_tab("/"))
+  other.type("Distance", "2500")
+  for target in draggables {
+    swipe(tab, target)
+    expect (target, other.is_enabled("Undo on the route")) == (target, true)
+  }
 }
