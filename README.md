@@ -15,7 +15,7 @@ Is 43.2 °C meant to be planned as 44 °C? The ticket's examples, such as 43.6 a
 
 ## Using it
 
-Pick two airports, or one of the examples. That fills in rough figures for the great-circle distance, the summer temperatures, the elevations and the diversions. Type over any of them, and set the wind. Turn round swaps the two ends, and Undo takes back any change to the route.
+Pick two airports, or one of the examples. That fills in rough figures for the great-circle distance, the summer temperatures, the elevations and the diversions. Type over any of them, and set the wind. Turn round swaps the two ends, and Undo takes back any change to the route. A tap or a sideways drag sets a slider, or the diagram's distance. A swipe that scrolls the page changes nothing.
 
 - **Route study** has the seats and cargo each way, and a payload and range diagram that you can drag across. Below those are what each condition costs, the load at every temperature, the fuel part by part, and how close each limit is. Whenever the table differs from the original, it says so at the top.
 - **Aircraft table** has the weights, the runway table and the burn table. Change a cell, or paste from a spreadsheet. Each change can be undone. A figure is kept when you leave its cell, by a click or a tap too. One that can't be read stays open, or you're told that it wasn't kept. If a row changes while you're typing in it, as it can from another tab, you're told, and the row is left alone.

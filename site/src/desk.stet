@@ -25,11 +25,15 @@ live put_by = storage.slot(put_by_key, sarus)
 // joins the history when it's over, so one that's put back as it was leaves no step.
 data Stroke { field: Field, is_typed: Bool, before: Route }
 
+data Trial { field: Field, text: Text }
+
 var stroke: Stroke? = none
+var trial: Trial? = none
 var route_history = undo.History<Route>.new()
 pub var sheet_history = undo.History<Sheet>.new()
 
-pub live route = @saved_route.value
+live kept_route = @saved_route.value
+pub live route = with_trial(@kept_route, @trial)
 pub live sheet = @saved_sheet.value
 pub live is_sheet_edited = @sheet != sarus
 pub live aircraft = Aircraft.of(@sheet)
@@ -39,7 +43,7 @@ pub live findings = study(@sheet, @route)
 // until there's a change to save, so these outlast a reload. A change that couldn't be saved counts
 // too.
 pub live is_route_unread =
-  @saved_route.is_unreadable and not @saved_route.has_failed and @route == starting_route
+  @saved_route.is_unreadable and not @saved_route.has_failed and @kept_route == starting_route
 
 pub live is_sheet_unread =
   @saved_sheet.is_unreadable and not @saved_sheet.has_failed and not @is_sheet_edited
@@ -47,7 +51,7 @@ pub live is_sheet_unread =
 pub live has_put_by = @put_by.found is not none and not @put_by.is_unreadable
 pub live can_bring_back = @has_put_by and not @is_sheet_edited
 
-live is_mid_stroke = @stroke is some(latest) and latest.before != @route
+live is_mid_stroke = @stroke is some(latest) and latest.before != @kept_route
 pub live can_undo_route = @is_mid_stroke or @route_history.can_undo()
 pub live can_redo_route = not @is_mid_stroke and @route_history.can_redo()
 
@@ -56,42 +60,41 @@ pub fn enter(field: Field, text: Str) { write(field, text, true) }
 // Fills in a field from a slider or a chart.
 pub fn pick(field: Field, text: Str) { write(field, text, false) }
 
-// A field as it was before a drag, and the unreadable save that the drag would replace, if any.
-pub type Mark { field: Field, text: Text, unread: Text? }
+// A finger on a slider or the diagram may turn out to be scrolling or zooming the page. So its
+// figure is only shown, and is neither saved nor part of a step, until it's kept.
+pub fn try_out(field: Field, text: Str) { @trial = Trial { field, text } }
 
-pub fn mark(field: Field) -> Mark {
-  @saved_route.read_again()
-  unread = if @is_route_unread { Storage.get(:local, route_key) } else { none }
-  Mark { field, text: @route.text(field), unread }
+pub fn keep_trial() {
+  if @trial.take() is some(tried) { pick(tried.field, tried.text) }
 }
 
-// Takes back a drag that wasn't meant, so that it doesn't count as a change to the route.
-pub fn return_to(before: Mark) {
-  pick(before.field, before.text)
-  if before.unread is some(text) and @route == starting_route {
-    _ = Storage.set(:local, route_key, text)
-  }
+pub fn drop_trial() { @trial = none }
+
+fn with_trial(take saved: Route, tried: Trial?) -> Route {
+  if tried is some(it) { saved.text(it.field) = it.text }
+  saved
 }
 
 fn write(field: Field, text: Str, is_typed: Bool) {
   @saved_route.read_again()
+  drop_trial()
   goes_on = @stroke is some(latest) and latest.field == field and latest.is_typed == is_typed
   if not goes_on {
     end_stroke()
-    @stroke = Stroke { field, is_typed, before: @route }
+    @stroke = Stroke { field, is_typed, before: @kept_route }
   }
 
   @saved_route.change(it => it.text(field) = text)
 }
 
 fn end_stroke() {
-  if @stroke.take() is some(ended) and ended.before != @route {
+  if @stroke.take() is some(ended) and ended.before != @kept_route {
     @route_history.record(ended.before)
   }
 }
 
 fn forget_routes() {
-  @stroke = none
+  (@stroke, @trial) = (none, none)
   @route_history.clear()
 }
 
@@ -168,8 +171,9 @@ pub fn clear_unread(key: Str) {
 // A tab that was asleep may not have heard what another has saved, so each step starts from these.
 fn newest_route() -> Route {
   @saved_route.read_again()
+  drop_trial()
   end_stroke()
-  @route
+  @kept_route
 }
 
 fn newest_sheet() -> Sheet {

@@ -19,19 +19,17 @@ pub fn Scale.line(self, stretches: [Stretch]) -> Text {
   @points(stretches.flat_map(stretch => stretch.readings))
 }
 
-// A drag belongs to the pointer that began it. `before` is the distance as it was then.
-data Drag { pointer: Int, before: desk.Mark }
-
 // The axes and the grid, which can be dragged across to set the distance.
 pub view Plot(leg: Leg, scale: Scale, children: view()) {
-  var drag: Drag? = none
+  // A drag belongs to the pointer that began it.
+  var pointer: Int? = none
 
-  fn is_dragging(event: PointerEvent) -> Bool { @drag?.pointer == event.id }
+  fn is_dragging(event: PointerEvent) -> Bool { @pointer == event.id }
 
   fn move_to(event: PointerEvent) {
     span = span_of(leg.aircraft, :distance)
     tens = (event.x / event.width * F64(scale.across.most) / 10.0).round().to_int() else return
-    desk.pick(:distance, "{(tens * 10).clamp(span.low, span.high)}")
+    desk.try_out(:distance, "{(tens * 10).clamp(span.low, span.high)}")
   }
 
   <div class="frame">
@@ -39,14 +37,18 @@ pub view Plot(leg: Leg, scale: Scale, children: view()) {
     <div
       class="plot"
       on.pointerdown={
-        if event.button != 0 or (@drag is not none and not is_dragging(event)) { return }
-        @drag = Drag { pointer: event.id, before: desk.mark(:distance) }
+        if event.button != 0 or (@pointer is not none and not is_dragging(event)) { return }
+        @pointer = event.id
         move_to(event)
       }
       on.pointermove={if is_dragging(event) { move_to(event) }}
-      on.pointerup={if is_dragging(event) { @drag = none }}
+      on.pointerup={
+        if not is_dragging(event) { return }
+        @pointer = none
+        desk.keep_trial()
+      }
       // A finger that turns out to be scrolling or zooming the page didn't mean to change anything.
-      on.pointercancel={if @drag.take() is some(ended) { desk.return_to(ended.before) }}
+      on.pointercancel={if @pointer.take() is not none { desk.drop_trial() }}
     >
       for tick in scale.up.ticks() {
         <div class="level" style.top="{scale.y(tick)}%"><span>{number(tick)}</span></div>

@@ -96,6 +96,18 @@ view NumberField(field: Field, label: Str) {
 
 // A slider reaches as far as the aircraft's table does.
 view Slider(field: Field, step: Int) {
+  // The browser moves a slider as soon as a finger lands on it, even one that goes on to scroll.
+  var is_touched = false
+
+  fn set(text: Str) {
+    if @is_touched { desk.try_out(field, text) } else { desk.pick(field, text) }
+  }
+
+  fn end_touch() {
+    @is_touched = false
+    desk.drop_trial()
+  }
+
   aircraft = desk.aircraft else return
   span = span_of(aircraft, condition_of(field))
   position = (desk.route.number(field) else 0).clamp(span.low, span.high)
@@ -108,6 +120,11 @@ view Slider(field: Field, step: Int) {
     max={span.high}
     step={if span.low % step == 0 { step } else { 1 }}
     value={position}
-    on.input={desk.pick(field, "{value}")}
+    on.input={set("{value}")}
+    on.touchstart={@is_touched = true}
+    on.pointerup={desk.keep_trial()}
+    on.pointercancel={desk.drop_trial()}
+    on.touchend={end_touch()}
+    on.touchcancel={end_touch()}
   />
 }
