@@ -70,3 +70,16 @@ test "undoing never erases what another tab has typed" {
   if tab.is_enabled(undo_button) { tab.click(undo_button) }
   expect saved(tab) == theirs and tab.is_disabled(undo_button)
 }
+
+test "after a failed save, this tab doesn't erase the distance that another has typed" {
+  (tab, other) = (open_tab("/"), open_tab("/"))
+  tab.set_storage_full(true)
+  tab.type("Wind on the way out", "10")
+  tab.set_storage_full(false)
+  other.type("Distance", "1500")
+  tab.click(each("Turn round", undo_button))
+  expect other.value("Distance") == "1500"
+  expect tab.value("Distance") == "1500" or tab.has_text(css("body"), "couldn't be saved")
+  other.reload()
+  expect other.value("Distance") == "1500"
+}
