@@ -2,6 +2,7 @@
 import json
 import test_tabs { BrowserTab, css, open_tab }
 import ./route { Route }
+import ./seasons { open_five_days }
 
 with test_tabs
 
@@ -82,4 +83,58 @@ test "after a failed save, this tab doesn't erase the distance that another has 
   expect tab.value("Distance") == "1500" or tab.has_text(css("body"), "couldn't be saved")
   other.reload()
   expect other.value("Distance") == "1500"
+}
+
+type Change = control(Control) | typing | undo | redo | undo_key | day
+
+fn make(tab: BrowserTab, change: Change) {
+  match change {
+    :control(control) => use_control(tab, control)
+    :typing => tab.type("Elevation of Delhi", "300")
+    :undo => tab.click(undo_button)
+    :redo => tab.click(redo_button)
+    :undo_key => tab.press_in("Distance", "ctrl+z")
+    :day => {
+      tab.click("Season")
+      tab.click("2026-05-03")
+    }
+  }
+}
+
+fn figures(tab: BrowserTab) -> List<Text> {
+  ["From", "To", "Distance", "Wind on the way out"].map(label => tab.value(label))
+}
+
+const changes: List<Change> =
+  Control.all.map(it => Change.control(it)) + [:typing, :undo, :redo, :undo_key, :day]
+
+test "after a failed save, a change is saved unless it would erase another tab's route" {
+  set_time_limit(2m)
+  (tab, change, has_other) = (open_five_days(), changes[each(0..changes.size)], each(true, false))
+  tab.click("Route study")
+
+  // This leaves something to undo, to redo and to bring back.
+  tab.type("Distance", "1234")
+  tab.click("Delhi heat")
+  tab.set_storage_full(true)
+  tab.type("Wind on the way out", "10")
+  tab.click("Turn round")
+  tab.click(undo_button)
+  tab.set_storage_full(false)
+
+  theirs = Route { ..starting_route, distance: "1500" }
+  if has_other { tab.store(:local, "route", json.encode(theirs)) }
+  make(tab, change)
+  expect tab.has_text(css("body"), "couldn't be saved") == has_other
+  if has_other {
+    expect saved(tab) == theirs
+
+    // Being refused once gives the next change no right to it either.
+    tab.click("Turn round")
+    expect saved(tab) == theirs and tab.has_text(css("body"), "couldn't be saved")
+  } else {
+    shown = figures(tab)
+    tab.reload()
+    expect figures(tab) == shown
+  }
 }
