@@ -23,7 +23,7 @@ Pick two airports, or one of the examples. That fills in rough figures for the g
 
 A number that's typed or pasted may have commas, either all in thousands (100,000) or all Indian (1,00,000). Figures are shown in thousands.
 
-The route, the table and the season are saved in the browser. Each has its own Undo, which lasts until the page is reloaded or another tab changes it.
+The route, the table and the season are saved in the browser. Each has its own Undo, which lasts until the page is reloaded or another tab changes it. If a save fails, you're told. If another tab then saves the same part, this one takes that up or says that its own changes couldn't be saved. It never saves over it.
 
 In the route's form, the aircraft table, or Season's list or share, Ctrl+Z does what that part's Undo does, and Ctrl+Shift+Z or Ctrl+Y what its Redo does. The same goes for ⌘. In an open cell they change only its text, and anywhere else nothing. Undo in the browser's own menus works only in an open cell.
 

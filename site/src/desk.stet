@@ -101,19 +101,19 @@ fn forget_routes() {
 pub fn change_route(change: fn(edit Route)) {
   var changed = newest_route()
   @route_history.change(edit changed, change)
-  @saved_route.set(changed)
+  save_route(changed)
 }
 
 pub fn undo_route() {
   var earlier = newest_route()
-  if @route_history.undo(edit earlier) { @saved_route.set(earlier) }
+  if @route_history.undo(edit earlier) { save_route(earlier) }
 }
 
 pub fn redo_route() {
   // A key can ask for this while the button is disabled, and mustn't end the stroke then.
   if not @can_redo_route { return }
   var later = newest_route()
-  if @route_history.redo(edit later) { @saved_route.set(later) }
+  if @route_history.redo(edit later) { save_route(later) }
 }
 
 pub fn change_sheet(change: fn(edit Sheet)) {
@@ -150,6 +150,7 @@ pub fn bring_back_sheet() -> Bool {
 }
 
 // After a failed save, a slot doesn't hear other tabs. `set` would then erase what they've saved.
+fn save_route(newer: Route) { @saved_route.change(it => it = newer) }
 fn save_sheet(newer: Sheet) { @saved_sheet.change(it => it = newer) }
 
 pub fn accept_starting_route() {

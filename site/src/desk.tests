@@ -125,14 +125,18 @@ test "after a failed save, a change is saved unless it would erase another tab's
   theirs = Route { ..starting_route, distance: "1500" }
   if has_other { tab.store(:local, "route", json.encode(theirs)) }
   make(tab, change)
-  expect tab.has_text(css("body"), "couldn't be saved") == has_other
-  if has_other {
+
+  // Undo brings this tab back to the route that it last saved, so it's free to take up the other's.
+  is_refused = has_other and change is not :undo | :undo_key
+  expect tab.has_text(css("body"), "couldn't be saved") == is_refused
+  if is_refused {
     expect saved(tab) == theirs
 
     // Being refused once gives the next change no right to it either.
     tab.click("Turn round")
     expect saved(tab) == theirs and tab.has_text(css("body"), "couldn't be saved")
   } else {
+    if has_other { expect saved(tab) == theirs }
     shown = figures(tab)
     tab.reload()
     expect figures(tab) == shown
