@@ -178,3 +178,23 @@ test "a control shows what the keys have brought back, while it still has the fo
   tab.press("ctrl+y")
   expect tab.value(label) == after
 }
+
+test "a paste is a step of its own, however little it changes and whatever comes next" {
+  tab = open_five_days()
+  pasted: List<Text> = [
+    five_days.replace("43.6", "44.6"),
+    five_days.replace("43.6", "45.6"),
+    five_days.replace("43.6", "45.6").lines()[..3].join("\n"),
+  ]
+
+  for list in pasted {
+    tab.press("ctrl+a")
+    tab.paste("Days", list)
+  }
+
+  tab.press("backspace")
+  for earlier in pasted.reversed() + [five_days] {
+    tab.press("ctrl+z")
+    expect tab.value("Days") == earlier
+  }
+}
