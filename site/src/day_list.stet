@@ -20,8 +20,8 @@ pub view DayList() {
     @typed = season_desk.season.list
   }
 
-  fn enter(list: Str) {
-    if season_desk.enter_list(list) { return }
+  fn enter(list: Str, is_pasted: Bool = false) {
+    if season_desk.enter_list(list, is_pasted) { return }
     toasts.show("The days have changed meanwhile, so they were left alone.", kind: :warning)
   }
 
@@ -62,7 +62,7 @@ pub view DayList() {
       placeholder="2026-05-14  44  32  -40"
       indent={"\t"}
       value={edit @typed}
-      on.input={enter(value)}
+      on.input={enter(value, is_pasted: event.input_type is "insertFromPaste" | "insertFromDrop")}
     />
     <p class="keys wide-only">"Tab types a tab here. To move on, press Escape first."</p>
     if season_desk.season.airports is none {

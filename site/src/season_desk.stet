@@ -25,12 +25,12 @@ pub live can_undo = @is_mid_stroke or @history.can_undo()
 pub live can_redo = not @is_mid_stroke and @history.can_redo()
 
 // Returns false, and changes nothing, if another tab has saved other days than those on show.
-pub fn enter_list(list: Str) -> Bool {
+pub fn enter_list(list: Str, is_pasted: Bool) -> Bool {
   shown = copy @season.list
   @saved.read_again()
   if @season.list != shown { return false }
 
-  change = typing.change(shown, list)
+  change: typing.Change = if is_pasted { :paste } else { typing.change(shown, list) }
   if change is not :key(_) { end_stroke() }
   place: Place? = match change {
     :key(line) | :key_over_selection(line) => :line(line)
