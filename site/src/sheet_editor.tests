@@ -203,7 +203,7 @@ type Above = nothing | offer | notice
 
 test "a double click that also finishes the first change opens the cell that it began on" {
   (tab, above) = (open_editor(), each(Above.nothing, :offer, :notice))
-  tab.resize(each(800, 1280), 800)
+  tab.resize(each(360, 390, 800, 1280), 800)
   match above {
     :nothing => {}
     :offer => {
