@@ -16,12 +16,14 @@ pub view UnreadNotices() {
     @is_keeping_room = desk.is_sheet_unread
   }
 
-  if desk.is_sheet_unread {
-    <Unread data-save="aircraft" on.accept={desk.accept_original_sheet()}>
+  if desk.is_sheet_unread or @is_keeping_room {
+    <Unread
+      data-save="aircraft"
+      is_gone={not desk.is_sheet_unread}
+      on.accept={desk.accept_original_sheet()}
+    >
       "Your saved aircraft table couldn't be read, so this is the original."
     </Unread>
-  } else if @is_keeping_room {
-    <div class="notice gap"></div>
   }
   if desk.is_route_unread {
     <Unread data-save="route" on.accept={desk.accept_starting_route()}>
@@ -35,8 +37,8 @@ pub view UnreadNotices() {
   }
 }
 
-view Unread(children: view(), on.accept, ...div) {
-  <div class="notice unread" role="alert" ...>
+view Unread(children: view(), is_gone: Bool = false, on.accept, ...div) {
+  <div class="notice unread" class.gap={is_gone} role="alert" ...>
     <Icon name={icons.triangle_alert}/>
     <p>children()</p>
     <button class="small" on.click={on.accept()}>"Carry on"</button>

@@ -1,4 +1,8 @@
+/* The longer heading's room is kept, or it would wrap and move the grids during a double click. */
+.original::after { content: ", with your changes"; visibility: hidden }
+
 .put-by { justify-content: space-between; min-height: 3rem; margin-bottom: 0.75rem; padding: 0.4rem 0.75rem; border: 1px solid var(--border); border-radius: var(--radius) }
+.gone { visibility: hidden }
 
 .grids { display: grid; grid-template-columns: minmax(0, 4fr) minmax(0, 5fr); gap: 0 2.5rem }
 h3 { margin-block: 0.6rem 0.4rem; font-size: 0.95rem; font-weight: 700 }

@@ -31,7 +31,7 @@ pub view SheetEditor() {
   <section class="panel" tabindex="-1" on.keydown={press(event)}>
     <header>
       <hgroup>
-        <h2>
+        <h2 class.original={not desk.is_sheet_edited}>
           "The Sarus 180" if desk.is_sheet_edited { ", with your changes" }
         </h2>
         <p>"Double-click or tap a number to change it. You can paste from a spreadsheet too."</p>
@@ -56,13 +56,13 @@ pub view SheetEditor() {
         </button>
       </div>
     </header>
-    // The line stays when its button goes, or the grids would move in the middle of a double click.
+    // The button's room stays when it goes, or the grids would move during a double click.
     if desk.has_put_by {
       <div class="row put-by">
         "Your earlier table is put by, until the next Restore replaces it."
-        if desk.can_bring_back {
-          <button class="small" on.click={bring_back()}>"Bring back my table"</button>
-        }
+        <button class="small" class.gone={not desk.can_bring_back} on.click={bring_back()}>
+          "Bring back my table"
+        </button>
       </div>
     }
     <div class="grids">
