@@ -9,10 +9,6 @@ It's written in Stet, whose pages are experimental, and it has only been tried i
     stet test --thorough --scripts      # runs the tests, some of them in Chromium
     stet release                        # writes the site to site/dist
 
-## Open question
-
-Is 43.2 °C meant to be planned as 44 °C? The ticket's examples, such as 43.6 as 44, fit rounding up and rounding to the nearest alike. The page rounds up, since planning for 43 °C would sell seats that the runway can't lift at 43.2 °C. That can cost up to a degree's worth of seats.
-
 ## Using it
 
 Pick two airports, or one of the examples. That fills in rough figures for the great-circle distance, the summer temperatures, the elevations and the diversions. Type over any of them, and set the wind. Turn round swaps the two ends, and Undo takes back any change to the route. A tap or a sideways drag sets a slider, or the diagram's distance. A swipe that scrolls the page changes nothing.
@@ -35,7 +31,7 @@ If a save can't be read, the page starts from the original table, the starting r
 
 Two rules always hold:
 
-- No flight is planned for cooler air than was typed. A temperature is rounded up to a whole degree, so 43.01 and 43.6 are both planned as 44 °C, and −5.6 as −5 °C.
+- No flight is planned for cooler air than was typed. Since no plan may be over a limit, a temperature is rounded up to a whole degree, so 43.01 and 43.6 are both planned as 44 °C, and −5.6 as −5 °C.
 - A whole temperature gives the same loads with or without ".0" or ".00".
 
 A temperature in the route or in Season may have a point and one or two digits after it. "43.", ".6", "43,6" and "43.625" are refused. Every other entry is a whole number, and the sliders and the temperature bars set whole degrees.
