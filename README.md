@@ -11,6 +11,12 @@ It's written in Stet, whose pages are experimental, and it has only been tried i
 
 ## Using it
 
+Three rules always hold:
+
+- Undo gives back what was there, and changes only the part that you're working in.
+- Scrolling, or moving between cells, screens or tabs, never loses a figure unannounced.
+- No change to the route is saved over another tab's that this one hasn't taken up.
+
 Pick two airports, or one of the examples. That fills in rough figures for the great-circle distance, the summer temperatures, the elevations and the diversions. Type over any of them, and set the wind. Turn round swaps the two ends, and Undo takes back any change to the route. A tap or a sideways drag sets a slider, or the diagram's distance. A swipe that scrolls the page changes nothing.
 
 - **Route study** has the seats and cargo each way, and a payload and range diagram that you can drag across. Below those are what each condition costs, the load at every temperature, the fuel part by part, and how close each limit is. Whenever the table differs from the original, it says so at the top.
@@ -130,6 +136,7 @@ The other gaps:
 - That the original never stands in for a saved table or route without a notice, that Restore's table can be brought back, and that the route study says that the table is edited exactly when it is. Runs of edits, Restore, Bring back, Undo and reloads are compared with a model of those rules, in two tabs.
 - Which airports the days are tied to, and whether those are the route's. Every pair of airports is tried.
 - The season's saving, Undo and notice, in one tab and two, and its chart, its sorting, its download and picking a day. What to sell is also compared with a slow model in site/src/sale.tests, which weighs each load against each day's limits.
+- That only the figure you meant is changed. The Undo keys are pressed in each part, a cell is left in each way, a day is pressed twice all down the window, every slider is swiped, and each kind of change to the route follows a failed save. Touch is emulated, and no real phone has been tried.
 - Which limit each stretch of the diagram is named for, and the words of the advice and the warnings.
 - All that the page shows, edits, undoes and saves. Page tests read the figures back, and compare them with sums done by hand or with site/src/model.tests. That's a plain planner in floating point, which shares only its types and the Sarus's table with the real one.
 
@@ -147,6 +154,7 @@ It's all in site/src, with each file's tests and styles beside it.
 | The route | airports, route, temperature, study, envelope, what_if |
 | The season | days, weather, sale, season, season_csv, invented |
 | The state | desk, season_desk, typing |
+| Keys and clicks | undo_keys, double_press |
 | The views | app, and the files that it imports |
 
-The page uses Stet's look, tabs, toasts, tooltips, icons, undo, data table with its grid, and code field, which numbers the lines of days. Those are text and not a grid, since a wrong line has to stay as it was pasted. It leaves out the combobox, since a plain select is enough for sixteen airports, and the dialog, since changes are undone and not confirmed. The charts are drawn by hand, since there's no part for those here.
+The page uses Stet's look, tabs, toasts, tooltips, shortcuts, icons, undo, data table with its grid, and code field, which numbers the lines of days. Those are text and not a grid, since a wrong line has to stay as it was pasted. It leaves out the combobox, since a plain select is enough for sixteen airports, and the dialog, since changes are undone and not confirmed. The charts are drawn by hand, since there's no part for those here.
