@@ -70,6 +70,7 @@ view Page() {
     "The Sarus 180 is invented, and the airports' figures are approximate. Don't plan a real flight with this."
   </footer>
   <double_press.Cover/>
+
   // The list doesn't hear the click on a button that closes its toast.
   <toasts.ToastList on.mousedown={double_press.absorb(event)}/>
   <tooltips.Tooltips delay={50ms}/>

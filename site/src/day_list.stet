@@ -6,7 +6,6 @@ import ./days { most_days }
 import ./desk
 import ./invented
 import ./season_desk
-import ./undo_keys
 import ./weather { Pair }
 import ./words
 
@@ -27,7 +26,7 @@ pub view DayList() {
 
   live airports = season_desk.season.airports else Pair.of(desk.route)
 
-  <section class="panel day-list" tabindex="-1" on.keydown={undo_keys.press(event, () => season_desk.step_back(), () => season_desk.step_forward())}>
+  <section class="panel day-list" tabindex="-1" on.keydown={season_desk.press(event)}>
     <header>
       <hgroup>
         <h2>"The days"</h2>

@@ -25,6 +25,8 @@ live put_by = storage.slot(put_by_key, sarus)
 // joins the history when it's over, so one that's put back as it was leaves no step.
 data Stroke { field: Field, is_typed: Bool, before: Route }
 
+// A finger on a slider or the diagram may turn out to be scrolling or zooming the page. So its
+// figure is only shown, and is neither saved nor part of a step, until it's kept.
 data Trial { field: Field, text: Text }
 
 var stroke: Stroke? = none
@@ -60,8 +62,6 @@ pub fn enter(field: Field, text: Str) { write(field, text, true) }
 // Fills in a field from a slider or a chart.
 pub fn pick(field: Field, text: Str) { write(field, text, false) }
 
-// A finger on a slider or the diagram may turn out to be scrolling or zooming the page. So its
-// figure is only shown, and is neither saved nor part of a step, until it's kept.
 pub fn try_out(field: Field, text: Str) { @trial = Trial { field, text } }
 
 pub fn keep_trial() {

@@ -8,8 +8,12 @@ import ./study { warning_for }
 import ./undo_keys
 import ./words
 
+fn press(event: KeyEvent) {
+  undo_keys.press(event, () => desk.undo_route(), () => desk.redo_route())
+}
+
 pub view RouteForm() {
-  <aside aria-label="Route" tabindex="-1" on.keydown={undo_keys.press(event, () => desk.undo_route(), () => desk.redo_route())}>
+  <aside aria-label="Route" tabindex="-1" on.keydown={press(event)}>
     <Tools/>
     <StopFields end={:home} label="From"/>
     <StopFields end={:away} label="To"/>

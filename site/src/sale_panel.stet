@@ -9,7 +9,6 @@ import ./route { End }
 import ./sale { Period }
 import ./season { Figures, Obstacle, Outlook, read_share }
 import ./season_desk
-import ./undo_keys
 import ./weather { Pair }
 import ./words { kg, number }
 
@@ -43,7 +42,7 @@ view ShareField() {
       value={season_desk.season.share}
       on.input={season_desk.enter_share(value)}
       on.change={season_desk.end_stroke()}
-      on.keydown={undo_keys.press(event, () => season_desk.step_back(), () => season_desk.step_forward())}
+      on.keydown={season_desk.press(event)}
     />
     <span>"%"</span>
   </label>

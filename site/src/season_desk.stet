@@ -4,6 +4,7 @@ import extra/undo
 import ./desk
 import ./season { Season, no_season }
 import ./typing
+import ./undo_keys
 
 const season_key = "season"
 
@@ -76,6 +77,11 @@ pub fn step_forward() {
   if not @can_redo { return }
   var later = newest()
   if @history.redo(edit later) { save(later) }
+}
+
+// For the keys that are pressed in the list or the share.
+pub fn press(event: KeyEvent) {
+  undo_keys.press(event, () => step_back(), () => step_forward())
 }
 
 pub fn accept_empty() {
