@@ -76,6 +76,15 @@ Two rules always hold:
 - A band's name in the diagram keeps to the wider side of the route's upright line. Where there's too little room, only the legend has it.
 - Everything is planned in whole numbers. Fuel is rounded up, so a part can be 1 kg over a sum that comes out even by hand, and what a runway allows is rounded down. That can cost seats but never adds one, so it gets no warning.
 
+## Limits
+
+- The route's Undo joins successive changes of one kind to one field, however far apart they're made.
+- Passing through another airport in From or To replaces the typed figures.
+- Turn round doesn't reverse a wind that it can't read.
+- A figure that's pasted into the aircraft table goes by its place, whatever its label says.
+- In Season, an empty cell between tabs isn't noticed if the row has a fifth column, and a heading is skipped whatever airports it names.
+- Nothing marks the invented summer as invented once it's in the list.
+
 ## The rules, and how they're checked
 
 ### Proved
