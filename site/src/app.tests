@@ -1,7 +1,7 @@
 import test_tabs { css, open_tab }
 import ./flight { Flight }
 import ./model { at_temperature, from_delhi, journey, nearest, to_delhi, worked }
-import ./reading { are_near, seats, verdicts, warnings, worked_seats }
+import ./test_helpers/on_screen { are_near, seats, verdicts, warnings, worked_seats }
 
 with test_tabs
 

@@ -1,6 +1,6 @@
 import ./curve { Point }
 import ./model { weight_before }
-import ./samples { Bends, bent_rows, plain_sarus, sarus_with }
+import ./test_helpers/sample_aircraft { Bends, bent_rows, plain_sarus, sarus_with }
 
 test "the rate is read from the table" {
   expect rate(plain_sarus(), 50_000) == 2100

@@ -1,9 +1,10 @@
 import json
 import test_tabs { BrowserTab, css }
-import ./reading { cargo, first_number, seats, verdicts, warnings }
 import ./route { Route }
-import ./seasons { add_line, loads, open_five_days, open_season, open_ten_days, reasons }
-import ./summers { many_days }
+import ./test_helpers/entering { add_line }
+import ./test_helpers/on_screen { cargo, first_number, loads, reasons, seats, verdicts, warnings }
+import ./test_helpers/opening { open_five_days, open_season, open_ten_days }
+import ./test_helpers/sample_days { many_days }
 
 with test_tabs
 

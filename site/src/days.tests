@@ -1,5 +1,5 @@
 import random
-import ./summers { date, heat, many_days, nth_date, ten_days }
+import ./test_helpers/sample_days { date, heat, many_days, nth_date, ten_days }
 
 fn days_in(text: Str) -> List<Day> {
   :days(days) = read_list(text) else panic("the list has a fault")

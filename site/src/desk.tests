@@ -2,7 +2,7 @@
 import json
 import test_tabs { BrowserTab, css, open_tab }
 import ./route { Route }
-import ./seasons { open_five_days }
+import ./test_helpers/opening { open_five_days }
 
 with test_tabs
 

@@ -1,7 +1,7 @@
 import test_tabs { BrowserTab, css, open_blank_tab, open_tab }
 import ./flight { Flight }
 import ./model { from_delhi, to_delhi, worked }
-import ./reading { are_near }
+import ./test_helpers/on_screen { are_near }
 
 with test_tabs
 

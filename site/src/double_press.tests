@@ -1,9 +1,9 @@
 // The second half of a double click never works on what the first half has put under the pointer.
 import json
 import test_tabs { BrowserTab, css, open_tab, wait }
-import ./reading { cargo, seats }
 import ./route { Route }
-import ./seasons { open_five_days }
+import ./test_helpers/on_screen { cargo, seats }
+import ./test_helpers/opening { open_five_days }
 
 with test_tabs
 

@@ -1,8 +1,9 @@
 // The route study says that the table is edited exactly when it is.
 import json
 import test_tabs { BrowserTab, css, open_tab }
-import ./editing { seats_out, set_figure }
 import ./sheet { Figure, Sheet, sarus }
+import ./test_helpers/entering { set_figure }
+import ./test_helpers/on_screen { seats_out }
 
 with test_tabs
 

@@ -1,5 +1,5 @@
 import ./curve { Point }
-import ./samples { hot_delhi, plain_sarus, sarus_with }
+import ./test_helpers/sample_aircraft { hot_delhi, plain_sarus, sarus_with }
 
 const ideal = Flight { distance: 1000, tailwind: 0, diversion: 205, runway: none }
 

@@ -1,5 +1,5 @@
 import test_tabs { open_tab, wait }
-import ./reading { seats, verdicts, warnings }
+import ./test_helpers/on_screen { seats, verdicts, warnings }
 
 with test_tabs
 

@@ -4,11 +4,11 @@ import test_tabs { css, open_tab }
 import ./aircraft { Aircraft }
 import ./curve { Point }
 import ./envelope
-import ./reading { seats, verdicts, warnings }
 import ./route { Route }
-import ./seasons { reload_season, sales }
 import ./sheet { Figure, RunwayRow, Sheet, heaviest, sarus }
 import ./study { study }
+import ./test_helpers/on_screen { sales, seats, verdicts, warnings }
+import ./test_helpers/opening { reload_season }
 import ./what_if
 
 // Pushes each figure to one end of its range, unless that would be a fault.

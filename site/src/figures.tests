@@ -6,8 +6,8 @@ import ./curve { Point }
 import ./flight { Flight, Runway }
 import ./limits { Limit }
 import ./model { at_temperature, fuel_list, journey, nearest, spare, try_to_work, worked }
-import ./reading { are_near, first_number, seats, warnings }
 import ./sheet { Sheet, sarus }
+import ./test_helpers/on_screen { are_near, first_number, seats, warnings }
 import ./verdict
 
 with test_tabs

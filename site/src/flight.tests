@@ -1,4 +1,4 @@
-import ./samples { hot_delhi, plain_sarus }
+import ./test_helpers/sample_aircraft { hot_delhi, plain_sarus }
 
 const sarus = plain_sarus()
 

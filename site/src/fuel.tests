@@ -1,5 +1,5 @@
 import ./curve { Point }
-import ./samples { hot_delhi, plain_sarus, sarus_with }
+import ./test_helpers/sample_aircraft { hot_delhi, plain_sarus, sarus_with }
 
 test "a headwind lengthens the trip, and any wind lengthens the diversion" {
   flight = Flight { ..hot_delhi, distance: 1800, diversion: 370 }

@@ -1,6 +1,6 @@
 import test_tabs { BrowserTab, css, open_tab }
 import ./model { from_delhi, fuel_list, to_delhi }
-import ./reading { are_near, first_number }
+import ./test_helpers/on_screen { are_near, first_number }
 
 with test_tabs
 

@@ -1,7 +1,8 @@
 import test_tabs { css }
 import ./airports { Airport }
 import ./days { read_list }
-import ./seasons { headings, open_season }
+import ./test_helpers/on_screen { headings }
+import ./test_helpers/opening { open_season }
 
 test "for any airports, the invented summer is 91 days that the Sarus's table covers" {
   airport = Airport.all[each(0..Airport.all.size)]

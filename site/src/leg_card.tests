@@ -1,6 +1,6 @@
 // Temperatures with decimals, from the route's fields to the flights' cards.
 import test_tabs { BrowserTab, css, open_tab }
-import ./reading { cargo, seats, warnings }
+import ./test_helpers/on_screen { cargo, seats, warnings }
 
 with test_tabs
 

@@ -1,7 +1,7 @@
 import test_tabs { css, open_tab }
 import ./limits { Limit }
 import ./model { from_delhi, journey, nearest, spare, to_delhi, worked }
-import ./reading { are_near }
+import ./test_helpers/on_screen { are_near }
 
 test "each gauge shows its weight against its own limit" with test_tabs {
   tab = open_tab("/")

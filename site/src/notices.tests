@@ -1,10 +1,10 @@
 // The original table and the starting route never stand in for hers without a notice.
 import json
 import test_tabs { BrowserTab, css, open_blank_tab, open_tab }
-import ./editing { seats_out, set_figure }
-import ./reading { warnings }
 import ./route { Route }
 import ./sheet { Sheet, sarus }
+import ./test_helpers/entering { set_figure }
+import ./test_helpers/on_screen { seats_out, warnings }
 
 with test_tabs
 

@@ -1,8 +1,8 @@
 // A figure that's typed in a cell is kept however she leaves it, or else she's told.
 import json
 import test_tabs { BrowserTab, css, open_blank_tab }
-import ./reading { effect }
 import ./sheet { Sheet, sarus }
+import ./test_helpers/on_screen { effect }
 
 with test_tabs
 

@@ -1,8 +1,8 @@
 import ./curve { Point }
 import ./flight { Runway }
 import ./model
-import ./samples { Bends, bent_rows, plain_sarus, sarus_with }
 import ./sheet { sarus }
+import ./test_helpers/sample_aircraft { Bends, bent_rows, hot_delhi, plain_sarus, sarus_with }
 
 // This burns 2,400 kg/h at any weight, so its plans can be worked out by hand. With no wind, 2,255
 // km takes it 3 hours and 7,200 kg. The reserves are then 360 + 1,200 + 1,200 = 2,760 kg.
@@ -151,7 +151,7 @@ test "on a nearly level burn table, rounding costs less than three more kilometr
   aircraft = sarus_with(it => it.burn = rows)
   var most_lost = 0
   for distance in 3770..=3800 {
-    flight = Flight { ..samples.hot_delhi, distance }
+    flight = Flight { ..hot_delhi, distance }
     :flies(made) = plan(aircraft, flight) else panic("it can't fly {distance} km")
     exact = model.worked(flight, sheet: aircraft.sheet)
     farther = model.worked(Flight { ..flight, distance: distance + 3 }, sheet: aircraft.sheet)

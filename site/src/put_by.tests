@@ -3,8 +3,9 @@ import json
 import random
 import test_tabs { BrowserTab, css, open_tab }
 import ./curve { Entry, Point }
-import ./editing { seats_out, set_figure }
 import ./sheet { Figure, RunwayRow, Sheet, sarus }
+import ./test_helpers/entering { set_figure }
+import ./test_helpers/on_screen { seats_out }
 
 with test_tabs
 

@@ -1,5 +1,5 @@
 import test_tabs { css, open_tab }
-import ./reading { seats }
+import ./test_helpers/on_screen { seats }
 
 with test_tabs
 

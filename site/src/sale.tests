@@ -3,8 +3,8 @@ import ./days { Day }
 import ./fuel { times }
 import ./limits { allowed_weights, weights_with }
 import ./route { Route }
-import ./samples { plain_sarus, sarus_with }
-import ./summers { heat, nth_date, ten_days }
+import ./test_helpers/sample_aircraft { plain_sarus, sarus_with }
+import ./test_helpers/sample_days { heat, nth_date, ten_days }
 import ./weather { Pair }
 
 fn answers_for(listed: [Day], distance: Int, checked: Aircraft) -> List<Answer> {

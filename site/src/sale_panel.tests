@@ -1,13 +1,11 @@
 // The ticket's cases, as far as they're about what to sell.
 import json
 import test_tabs { BrowserTab, css }
-import ./editing { seats_out, set_figure }
-import ./seasons {
-  add_line, has_figures, headings, open_five_days, open_season, open_ten_days, reasons,
-  reload_season, sales, set_share,
-}
 import ./sheet { Sheet, sarus }
-import ./summers { five_days, ten_days }
+import ./test_helpers/entering { add_line, set_figure, set_share }
+import ./test_helpers/on_screen { has_figures, headings, reasons, sales, seats_out }
+import ./test_helpers/opening { open_five_days, open_season, open_ten_days, reload_season }
+import ./test_helpers/sample_days { five_days, ten_days }
 
 with test_tabs
 

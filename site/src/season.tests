@@ -1,6 +1,6 @@
 import ./route { fields }
 import ./sheet { sarus }
-import ./summers { ten_days }
+import ./test_helpers/sample_days { ten_days }
 
 fn south() -> Route { Route.between(:delhi, :trivandrum, -40) }
 fn to_mumbai() -> Route { Route.between(:delhi, :mumbai, -40) }

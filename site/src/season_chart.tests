@@ -1,6 +1,7 @@
 import test_tabs { BrowserTab, css }
-import ./reading { seats }
-import ./seasons { add_line, open_ten_days, set_share }
+import ./test_helpers/entering { add_line, set_share }
+import ./test_helpers/on_screen { seats }
+import ./test_helpers/opening { open_ten_days }
 
 with test_tabs
 

@@ -1,7 +1,8 @@
 import test_tabs { BrowserTab }
 import ./flight { Flight }
 import ./model { at_temperature, to_delhi, worked }
-import ./seasons { add_line, open_five_days, open_ten_days }
+import ./test_helpers/entering { add_line }
+import ./test_helpers/opening { open_five_days, open_ten_days }
 
 with test_tabs
 

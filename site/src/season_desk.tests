@@ -1,10 +1,11 @@
 // The days are saved, and none is lost to a slip, an Undo or another tab.
 import json
 import test_tabs { BrowserTab, css }
-import ./editing { set_figure }
 import ./route { Route }
-import ./seasons { add_line, headings, open_season, open_ten_days, reload_season }
-import ./summers { ten_days }
+import ./test_helpers/entering { add_line, set_figure }
+import ./test_helpers/on_screen { headings }
+import ./test_helpers/opening { open_season, open_ten_days, reload_season }
+import ./test_helpers/sample_days { ten_days }
 
 with test_tabs
 

@@ -1,9 +1,9 @@
 // The whole screen, at its largest and on a phone.
 import test_tabs { css, open_blank_tab }
-import ./seasons {
-  add_line, has_figures, open_five_days, open_season, reasons, reload_season, sales,
-}
-import ./summers { many_days }
+import ./test_helpers/entering { add_line }
+import ./test_helpers/on_screen { has_figures, reasons, sales }
+import ./test_helpers/opening { open_five_days, open_season, reload_season }
+import ./test_helpers/sample_days { many_days }
 
 with test_tabs
 

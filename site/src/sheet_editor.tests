@@ -1,8 +1,8 @@
 import json
 import test_tabs { BrowserTab, css, open_blank_tab, open_tab }
 import ./model { from_delhi, worked }
-import ./reading { effect, seats, warnings }
 import ./sheet { Sheet, sarus }
+import ./test_helpers/on_screen { effect, seats, warnings }
 
 with test_tabs
 

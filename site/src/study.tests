@@ -1,5 +1,5 @@
-import ./samples { sarus_with }
 import ./sheet { sarus }
+import ./test_helpers/sample_aircraft { sarus_with }
 
 const to_mumbai = Route.between(:delhi, :mumbai, -40)
 

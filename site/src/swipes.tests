@@ -1,6 +1,6 @@
 // A finger that scrolls the page changes nothing, whatever it starts on.
 import test_tabs { BrowserTab, css, open_blank_tab, open_tab }
-import ./reading { effect }
+import ./test_helpers/on_screen { effect }
 
 with test_tabs
 

@@ -1,9 +1,9 @@
 // Ctrl+Z is the Undo of the part that she's working in, and changes nothing else.
 import test_tabs { BrowserTab, css, open_tab }
-import ./editing { set_figure }
-import ./reading { effect }
-import ./seasons { add_line, headings, open_five_days, reasons, reload_season, sales, set_share }
-import ./summers { five_days }
+import ./test_helpers/entering { add_line, set_figure, set_share }
+import ./test_helpers/on_screen { effect, headings, reasons, sales }
+import ./test_helpers/opening { open_five_days, reload_season }
+import ./test_helpers/sample_days { five_days }
 
 with test_tabs
 

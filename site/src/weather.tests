@@ -1,6 +1,6 @@
-import ./samples { plain_sarus }
 import ./sheet { sarus }
-import ./summers { date, heat }
+import ./test_helpers/sample_aircraft { plain_sarus }
+import ./test_helpers/sample_days { date, heat }
 import ./words
 
 const pair = Pair { first: :delhi, second: :trivandrum }

@@ -1,7 +1,7 @@
 import test_tabs { BrowserTab, css, open_tab }
 import ./flight { Flight }
 import ./model { at_temperature, from_delhi, to_delhi, worked }
-import ./reading { are_near, seats, worked_seats }
+import ./test_helpers/on_screen { are_near, seats, worked_seats }
 
 with test_tabs
 

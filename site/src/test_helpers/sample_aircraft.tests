@@ -1,8 +1,8 @@
 // Aircraft and flights that several files of tests use.
-import ./aircraft { Aircraft }
-import ./curve { Point }
-import ./flight { Flight, Runway }
-import ./sheet { Sheet, sarus }
+import ../aircraft { Aircraft }
+import ../curve { Point }
+import ../flight { Flight, Runway }
+import ../sheet { Sheet, sarus }
 
 pub fn sarus_with(change: fn(edit Sheet)) -> Aircraft {
   var changed = copy sarus

@@ -1,8 +1,9 @@
 // Lists of days that several files of tests use.
 import time
-import ./temperature { Temperature }
+import ../temperature { Temperature }
 
-// The ticket's ten days. A line that's added to them is line 12.
+// Whole degrees under a heading, from two years and not in order. A line that's added to them is
+// line 12.
 pub const ten_days = """
   Date        Delhi  Trivandrum  Wind
   2026-05-01  40  32  -40
