@@ -3,6 +3,7 @@ import json
 import test_tabs { BrowserTab, css, open_tab }
 import ./route { Route }
 import ./test_helpers/opening { open_five_days }
+import ./test_helpers/saves { saved_route }
 
 with test_tabs
 
@@ -25,8 +26,6 @@ fn use_control(tab: BrowserTab, control: Control) {
   }
 }
 
-fn saved(tab: BrowserTab) -> Route { json.decode<Route>(tab.stored(:local, "route") else "") }
-
 test "whatever replaces a typed figure can be undone, and redone" {
   (tab, control) = (open_tab("/"), Control.all[each(0..Control.all.size)])
   if control == :bring_it_back {
@@ -39,14 +38,14 @@ test "whatever replaces a typed figure can be undone, and redone" {
   if control == :heat_bar { entries.reverse() }
   for (label, text) in entries { tab.type(label, text) }
 
-  typed = saved(tab)
+  typed = saved_route(tab)
   use_control(tab, control)
-  replaced = saved(tab)
+  replaced = saved_route(tab)
   expect replaced != typed
   tab.click(undo_button)
-  expect saved(tab) == typed and tab.value("Distance") == "2410"
+  expect saved_route(tab) == typed and tab.value("Distance") == "2410"
   tab.click(redo_button)
-  expect saved(tab) == replaced
+  expect saved_route(tab) == replaced
 }
 
 test "a whole number is one step, and typing after an undo leaves nothing to redo" {
@@ -69,7 +68,7 @@ test "undoing never erases what another tab has typed" {
   tab.type("Distance", "2410")
   tab.store(:local, "route", json.encode(theirs), is_heard: each(true, false))
   if tab.is_enabled(undo_button) { tab.click(undo_button) }
-  expect saved(tab) == theirs and tab.is_disabled(undo_button)
+  expect saved_route(tab) == theirs and tab.is_disabled(undo_button)
 }
 
 test "after a failed save, this tab doesn't erase the distance that another has typed" {
@@ -130,13 +129,13 @@ test "after a failed save, a change is saved unless it would erase another tab's
   is_refused = has_other and change is not :undo | :undo_key
   expect tab.has_text(css("body"), "couldn't be saved") == is_refused
   if is_refused {
-    expect saved(tab) == theirs
+    expect saved_route(tab) == theirs
 
     // Being refused once gives the next change no right to it either.
     tab.click("Turn round")
-    expect saved(tab) == theirs and tab.has_text(css("body"), "couldn't be saved")
+    expect saved_route(tab) == theirs and tab.has_text(css("body"), "couldn't be saved")
   } else {
-    if has_other { expect saved(tab) == theirs }
+    if has_other { expect saved_route(tab) == theirs }
     shown = figures(tab)
     tab.reload()
     expect figures(tab) == shown

@@ -1,7 +1,8 @@
-import test_tabs { BrowserTab, css, open_blank_tab, open_tab }
+import test_tabs { BrowserTab, css, open_tab }
 import ./flight { Flight }
 import ./model { from_delhi, to_delhi, worked }
 import ./test_helpers/on_screen { are_near }
+import ./test_helpers/opening { open_phone }
 
 with test_tabs
 
@@ -76,14 +77,6 @@ test "dragging sets the distance, stays inside the table, and stops when it's le
   tab.pointer_up()
   tab.point_at(css(".plot"), width / 2.0, 50.0)
   expect tab.value("Distance") == "200"
-}
-
-fn open_phone() -> BrowserTab {
-  tab = open_blank_tab()
-  tab.add_touch_screen()
-  tab.resize(390, 800)
-  tab.visit("/")
-  tab
 }
 
 test "the route's upright line keeps off the name of its band, on a phone and on a desk" {

@@ -1,15 +1,14 @@
 // The second half of a double click never works on what the first half has put under the pointer.
-import json
 import test_tabs { BrowserTab, css, open_tab, wait }
-import ./route { Route }
 import ./test_helpers/on_screen { cargo, seats }
 import ./test_helpers/opening { open_five_days }
+import ./test_helpers/saves { saved_route }
 
 with test_tabs
 
 const bar = css("[data-direction='DEL → TRV'] [data-tip^='2026-05-02']")
 
-fn weather(tab: BrowserTab) -> (Text, Text) {
+fn distance_and_heat(tab: BrowserTab) -> (Text, Text) {
   (tab.value("Distance"), tab.value("Temperature at Delhi"))
 }
 
@@ -20,10 +19,10 @@ test "a double click on a date opens that day, as one step of Undo" {
   date = tab.bounding_box("2026-05-03")
   tab.point_at("2026-05-03", date.width - 6.0, date.height / 2.0)
   tab.double_click("2026-05-03")
-  expect weather(tab) == ("2230", "45.75")
+  expect distance_and_heat(tab) == ("2230", "45.75")
   expect (seats(tab)[0], cargo(tab)[0]) == ("144 of 180 seats", "74")
   tab.click("Undo on the route")
-  expect weather(tab) == ("2230", "44") and tab.is_disabled("Undo on the route")
+  expect distance_and_heat(tab) == ("2230", "44") and tab.is_disabled("Undo on the route")
 }
 
 test "so does a double click on a bar" {
@@ -31,11 +30,9 @@ test "so does a double click on a bar" {
   tab.resize(1280, 900)
   tab.scroll_by(css("html"), 0.0, tab.bounding_box(bar).y - 600.0)
   tab.double_click(bar)
-  expect weather(tab) == ("2230", "43.6")
+  expect distance_and_heat(tab) == ("2230", "43.6")
   expect (seats(tab)[0], cargo(tab)[0]) == ("155 of 180 seats", "7")
 }
-
-fn saved(tab: BrowserTab) -> Route { json.decode<Route>(tab.stored(:local, "route") else "") }
 
 // Presses the middle of the target, and then whatever is at that place in the window.
 fn press_twice(tab: BrowserTab, target: Str, is_finger: Bool) {
@@ -62,7 +59,7 @@ test "two presses on a day do what one does, wherever it is in the window" {
   (width, is_finger) = each((390, true), (900, true), (1280, false))
   tab.resize(width, 1000)
   tab.click(target)
-  picked = saved(tab)
+  picked = saved_route(tab)
   for height in 100..1000 by 70 {
     wait(1s)
     tab.click("Undo on the route")
@@ -70,7 +67,7 @@ test "two presses on a day do what one does, wherever it is in the window" {
     tab.click("Season")
     tab.scroll_by(css("html"), 0.0, tab.bounding_box(target).y - F64(height) + 80.0)
     press_twice(tab, target, is_finger)
-    expect (height, saved(tab)) == (height, picked)
+    expect (height, saved_route(tab)) == (height, picked)
     expect (height, tab.count(css("aside :focus"))) == (height, 0) and tab.is_visible(css(".plot"))
   }
 }

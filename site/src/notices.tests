@@ -4,14 +4,12 @@ import test_tabs { BrowserTab, css, open_blank_tab, open_tab }
 import ./route { Route }
 import ./sheet { Sheet, sarus }
 import ./test_helpers/entering { set_figure }
-import ./test_helpers/on_screen { seats_out, warnings }
+import ./test_helpers/on_screen { notices, seats_out, warnings }
 
 with test_tabs
 
 const table_notice = "Your saved aircraft table couldn't be read, so this is the original."
 const route_notice = "Your saved route couldn't be read, so this is the starting one."
-
-fn notices(tab: BrowserTab) -> List<Text> { tab.texts(css(".unread p")) }
 
 table Save | notice: Str {
   aircraft | table_notice

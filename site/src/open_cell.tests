@@ -1,34 +1,23 @@
 // A figure that's typed in a cell is kept however she leaves it, or else she's told.
 import json
-import test_tabs { BrowserTab, css, open_blank_tab }
+import test_tabs { BrowserTab, css }
 import ./sheet { Sheet, sarus }
+import ./test_helpers/entering { cell, cell_field }
 import ./test_helpers/on_screen { effect }
+import ./test_helpers/opening { open_phone }
 
 with test_tabs
-
-const field = css(".grids input")
-
-fn open_table(width: Int) -> BrowserTab {
-  tab = open_blank_tab()
-  tab.add_touch_screen()
-  tab.resize(width, 800)
-  tab.visit("/")
-  tab.tap("Aircraft table")
-  tab
-}
-
-fn cell(shown: Str) -> Text { css(".grids b", text: shown) }
 
 fn passenger(tab: BrowserTab) -> List<Text> {
   tab.texts(css("[data-figure=person], [data-figure=bags]"))
 }
 
 test "a tap on the next cell keeps the figure, as a step of its own" {
-  tab = open_table(each(390, 820))
+  tab = open_phone(width: each(390, 820), screen: "Aircraft table")
   tab.tap(cell("75"))
-  tab.type(field, "85")
+  tab.type(cell_field, "85")
   tab.tap(cell("20"))
-  tab.type(field, "25")
+  tab.type(cell_field, "25")
   tab.press("enter")
   expect passenger(tab) == ["85", "25"]
   expect effect(tab)[0] == "DEL → TRV 133 seats, 102 kg of cargo"
@@ -39,20 +28,20 @@ test "a tap on the next cell keeps the figure, as a step of its own" {
 }
 
 test "a tap on the next cell says so if the figure can't be read" {
-  tab = open_table(each(390, 820))
+  tab = open_phone(width: each(390, 820), screen: "Aircraft table")
   tab.tap(cell("75"))
-  tab.type(field, "85.5")
+  tab.type(cell_field, "85.5")
   tab.tap(cell("20"))
-  expect tab.is_visible("“85.5” wasn't kept.") and tab.value(field) == "20"
-  tab.type(field, "25")
+  expect tab.is_visible("“85.5” wasn't kept.") and tab.value(cell_field) == "20"
+  tab.type(cell_field, "25")
   tab.press("enter")
   expect passenger(tab) == ["75", "25"]
 }
 
 test "a tap on the cell below keeps a figure of the runway table" {
-  tab = open_table(each(390, 820))
+  tab = open_phone(width: each(390, 820), screen: "Aircraft table")
   tab.tap(cell("66,800"))
-  tab.type(field, "69000")
+  tab.type(cell_field, "69000")
   tab.tap(cell("63,800"))
   expect effect(tab)[0] == "DEL → TRV 167 seats, 31 kg of cargo"
 }
@@ -85,9 +74,10 @@ test "however she leaves a cell, its figure is kept, or is still there to correc
   set_time_limit(2m)
   (grid, leaving) = (Table.all[each(0..Table.all.size)], Leaving.all[each(0..Leaving.all.size)])
   for (has_mouse, is_readable) in [(false, true), (false, false), (true, true), (true, false)] {
-    (tab, typed) = (open_table(390), if is_readable { "{grid.typed}" } else { "{grid.typed}.5" })
+    tab = open_phone(screen: "Aircraft table")
+    typed = if is_readable { "{grid.typed}" } else { "{grid.typed}.5" }
     if has_mouse { tab.double_click(cell(grid.shown)) } else { tab.tap(cell(grid.shown)) }
-    tab.type(field, typed)
+    tab.type(cell_field, typed)
     match leaving {
       :next_cell => press(tab, cell(grid.next), has_mouse)
       :double_click => tab.double_click(cell(grid.next))
@@ -98,7 +88,7 @@ test "however she leaves a cell, its figure is kept, or is still there to correc
         tab.finger_down(cell(grid.next), 5.0, 5.0)
         tab.finger_move(cell(grid.next), 5.0, -60.0)
         tab.finger_up()
-        expect tab.value(field) == typed
+        expect tab.value(cell_field) == typed
         tab.press("enter")
       }
     }

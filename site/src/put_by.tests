@@ -6,22 +6,14 @@ import ./curve { Entry, Point }
 import ./sheet { Figure, RunwayRow, Sheet, sarus }
 import ./test_helpers/entering { set_figure }
 import ./test_helpers/on_screen { seats_out }
+import ./test_helpers/opening { open_editor }
+import ./test_helpers/saves { News, save_in_another_tab, saved_sheet }
 
 with test_tabs
 
 const restore = "Restore the original"
 const bring_back = "Bring back my table"
 const put_by_key = "put_by_aircraft"
-
-fn open_editor() -> BrowserTab {
-  tab = open_tab("/")
-  tab.click("Aircraft table")
-  tab
-}
-
-fn saved(tab: BrowserTab) -> Sheet {
-  json.decode<Sheet>(tab.stored(:local, "aircraft") else return sarus)
-}
 
 test "a table that was restored over can be brought back after a reload" {
   tab = open_editor()
@@ -88,11 +80,11 @@ test "any table comes back exactly, in another tab, whatever its faults" {
   (tab, hers) = (open_editor(), any_sheet(each(0..4)))
   tab.store(:local, "aircraft", json.encode(hers))
   tab.click(restore)
-  expect saved(tab) == sarus
+  expect saved_sheet(tab) == sarus
   tab.close()
   other = open_editor()
   other.click(bring_back)
-  expect saved(other) == hers
+  expect saved_sheet(other) == hers
 }
 
 // The ticket's rules, for a table whose bags are all that's changed.
@@ -192,39 +184,34 @@ test "after any steps, both tabs show and offer what the rules say" {
   follow(List.filled_by(40, _ => Step.all[rng.below(Step.all.size)]))
 }
 
-// The ways in which a tab can miss what another has saved.
-type Missed = while_asleep | after_failed_save
-
-fn miss(tab: BrowserTab, how: Missed, theirs: Sheet) {
-  if how == :after_failed_save {
-    tab.set_storage_full(true)
+// Another tab saves its table, in each of the ways that this one can miss.
+fn miss(tab: BrowserTab, theirs: Sheet) {
+  news = each(News.while_asleep, :after_failed_save)
+  save_in_another_tab(tab, :aircraft, json.encode(theirs), news, () => {
     set_figure(tab, :seats, "150")
     tab.click("Undo")
-    tab.set_storage_full(false)
-  }
-
-  tab.store(:local, "aircraft", json.encode(theirs), is_heard: how != :while_asleep)
+  })
 }
 
 test "Bring back never overwrites another tab's changes, and nor does undoing it" {
   (tab, theirs) = (open_editor(), Sheet { ..sarus, bags: 30 })
   set_figure(tab, :bags, "25")
   tab.click(restore)
-  miss(tab, each(Missed.while_asleep, :after_failed_save), theirs)
+  miss(tab, theirs)
   if tab.is_visible(bring_back) { tab.click(bring_back) }
-  expect saved(tab) == theirs
+  expect saved_sheet(tab) == theirs
   if tab.is_enabled("Undo") { tab.click("Undo") }
-  expect saved(tab) == theirs
+  expect saved_sheet(tab) == theirs
 }
 
 test "Restore never loses a table that another tab has saved" {
   (tab, theirs) = (open_editor(), Sheet { ..sarus, bags: 30 })
   set_figure(tab, :bags, "25")
-  miss(tab, each(Missed.while_asleep, :after_failed_save), theirs)
+  miss(tab, theirs)
   tab.click(restore)
   other = open_editor()
   if other.is_visible(bring_back) { other.click(bring_back) }
-  expect saved(other) == theirs
+  expect saved_sheet(other) == theirs
 }
 
 test "Restore doesn't put the original by, if another tab has restored it already" {
@@ -234,7 +221,7 @@ test "Restore doesn't put the original by, if another tab has restored it alread
   tab.store(:local, "aircraft", json.encode(sarus), is_heard: false)
   tab.click(restore)
   tab.click(bring_back)
-  expect saved(tab) == Sheet { ..sarus, bags: 30 }
+  expect saved_sheet(tab) == Sheet { ..sarus, bags: 30 }
 }
 
 test "Bring back takes the newest table that's put by" {
@@ -243,7 +230,7 @@ test "Bring back takes the newest table that's put by" {
   tab.click(restore)
   tab.store(:local, put_by_key, json.encode(Sheet { ..sarus, bags: 30 }), is_heard: false)
   tab.click(bring_back)
-  expect saved(tab) == Sheet { ..sarus, bags: 30 }
+  expect saved_sheet(tab) == Sheet { ..sarus, bags: 30 }
 }
 
 test "a put-by table that can't be read isn't offered, and the next Restore replaces it" {

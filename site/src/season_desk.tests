@@ -1,17 +1,16 @@
 // The days are saved, and none is lost to a slip, an Undo or another tab.
 import json
-import test_tabs { BrowserTab, css }
+import test_tabs { css }
 import ./route { Route }
 import ./test_helpers/entering { add_line, set_figure }
-import ./test_helpers/on_screen { headings }
+import ./test_helpers/on_screen { headings, notices }
 import ./test_helpers/opening { open_season, open_ten_days, reload_season }
 import ./test_helpers/sample_days { ten_days }
+import ./test_helpers/saves { News, save_in_another_tab }
 
 with test_tabs
 
 const season_notice = "Your saved season couldn't be read, so it's empty."
-
-fn notices(tab: BrowserTab) -> List<Text> { tab.texts(css(".unread p")) }
 
 fn theirs() -> Text {
   json.encode(no_season.with_list("2026-04-01 38 33 0", Route.between(:jaipur, :kochi, 0)))
@@ -62,19 +61,10 @@ test "two tabs that each add a day keep both" {
   expect second.value("Days") == "{ten_days}\n2026-05-07 40 32 0\n2026-05-08 41 32 0"
 }
 
-// The ways in which another tab's save can reach this one, or fail to.
-type News = heard | while_asleep | after_failed_save
-
 test "neither Undo nor a key erases days that another tab has saved" {
   set_time_limit(2m)
   (tab, news) = (open_ten_days(), each(News.heard, :while_asleep, :after_failed_save))
-  if news == :after_failed_save {
-    tab.set_storage_full(true)
-    add_line(tab, "2026-05-07 40 32 0")
-    tab.set_storage_full(false)
-  }
-
-  tab.store(:local, season_key, theirs(), is_heard: news != :while_asleep)
+  save_in_another_tab(tab, :season, theirs(), news, () => add_line(tab, "2026-05-07 40 32 0"))
   if each(true, false) and news != :heard {
     tab.press_in("Days", "2")
   } else if tab.is_enabled("Undo") {

@@ -1,8 +1,8 @@
 // The whole screen, at its largest and on a phone.
-import test_tabs { css, open_blank_tab }
+import test_tabs { css }
 import ./test_helpers/entering { add_line }
 import ./test_helpers/on_screen { has_figures, reasons, sales }
-import ./test_helpers/opening { open_five_days, open_season, reload_season }
+import ./test_helpers/opening { open_five_days, open_phone, open_season, reload_season }
 import ./test_helpers/sample_days { many_days }
 
 with test_tabs
@@ -31,11 +31,7 @@ test "the last of 2,000 wrong lines has its warning too" {
 
 test "Season fits a small phone, and shows a whole summer's chart there" {
   set_time_limit(2m)
-  tab = open_blank_tab()
-  tab.add_touch_screen()
-  tab.resize(320, 640)
-  tab.visit("/")
-  tab.tap("Season")
+  tab = open_phone(width: 320, height: 640, screen: "Season")
   expect not tab.overflows_horizontally(css("html"))
   tab.tap("Try an invented summer")
   expect has_figures(tab) and not tab.overflows_horizontally(css("html"))

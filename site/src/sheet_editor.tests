@@ -1,28 +1,19 @@
 import json
-import test_tabs { BrowserTab, css, open_blank_tab, open_tab }
+import test_tabs { BrowserTab, css, open_blank_tab }
 import ./model { from_delhi, worked }
 import ./sheet { Sheet, sarus }
+import ./test_helpers/entering { cell, cell_field, edit_cell }
 import ./test_helpers/on_screen { effect, seats, warnings }
+import ./test_helpers/opening { open_editor }
+import ./test_helpers/saves { saved_sheet }
 
 with test_tabs
-
-fn open_editor() -> BrowserTab {
-  tab = open_tab("/")
-  tab.click("Aircraft table")
-  tab
-}
-
-fn edit_cell(tab: BrowserTab, selector: Str, shown: Str, typed: Str) {
-  tab.double_click(css(selector, text: shown))
-  tab.type(css(".grids input"), typed)
-  tab.press("enter")
-}
 
 fn notes(tab: BrowserTab) -> List<Text> { tab.texts(css(".effect small")) }
 
 test "a changed figure changes the plan at once, and outlasts a reload" {
   tab = open_editor()
-  edit_cell(tab, "[data-figure=bags]", "20", "25")
+  edit_cell(tab, css("[data-figure=bags]", text: "20"), "25")
 
   // 14,737 kg is 147 passengers of 100 kg.
   expect effect(tab)[0].starts_with("DEL → TRV 147 seats")
@@ -33,13 +24,13 @@ test "a changed figure changes the plan at once, and outlasts a reload" {
 
 test "the runway and burn tables feed the plan" {
   tab = open_editor()
-  edit_cell(tab, ".runway b", "66,800", "69,000")
+  edit_cell(tab, css(".runway b", text: "66,800"), "69,000")
 
   var changed = copy sarus
   changed.runway[5].sea_level = 69_000
   expect worked(from_delhi, sheet: changed).passengers == 167
   expect effect(tab)[0].starts_with("DEL → TRV 167 seats")
-  edit_cell(tab, ".burn b", "2,760", "3100")
+  edit_cell(tab, css(".burn b", text: "2,760"), "3100")
   changed.burn[3].y = 3100
   expect worked(from_delhi, sheet: changed).passengers == 164
   expect effect(tab)[0].starts_with("DEL → TRV 164 seats")
@@ -50,9 +41,9 @@ test "each column shows, and changes, its own part of the table" {
   expect tab.texts(css(".runway th")) == ["°C", "Sea level", "1,000 m", "2,000 m"]
   expect tab.texts(css(".runway b"))[..4] == ["0", "77,000", "73,500", "69,000"]
   expect tab.texts(css(".burn b"))[..2] == ["40,000", "1,850"]
-  edit_cell(tab, ".runway b", "66,600", "66,500")
-  edit_cell(tab, ".runway b", "58,400", "58,300")
-  edit_cell(tab, ".burn b", "70,000", "71,000")
+  edit_cell(tab, css(".runway b", text: "66,600"), "66,500")
+  edit_cell(tab, css(".runway b", text: "58,400"), "58,300")
+  edit_cell(tab, css(".burn b", text: "70,000"), "71,000")
   tab.click(css(".burn b", text: "71,000"))
   tab.click("Copy the 71,000 kg row")
   var changed = copy sarus
@@ -60,14 +51,14 @@ test "each column shows, and changes, its own part of the table" {
   changed.runway[4].at_2000 = 58_300
   changed.burn[3].x = 71_000
   changed.burn.insert(3, changed.burn[3])
-  expect json.decode<Sheet>(tab.stored(:local, "aircraft") else "") == changed
+  expect saved_sheet(tab) == changed
   expect notes(tab)
     == ["Each row of the burn table has to be heavier than the last, and burn no less."]
 }
 
 test "a table that makes no sense gives no estimate, on either screen" {
   tab = open_editor()
-  edit_cell(tab, "[data-figure=reserve_minutes]", "30", "0")
+  edit_cell(tab, css("[data-figure=reserve_minutes]", text: "30"), "0")
   expect notes(tab) == ["“Final reserve” has to be from 30 to 120 min."] and effect(tab) == []
   tab.click("Route study")
   expect warnings(tab) == ["“Final reserve” has to be from 30 to 120 min."] and seats(tab) == []
@@ -78,7 +69,7 @@ test "a table that makes no sense gives no estimate, on either screen" {
 
 test "what isn't a whole number never reaches the table" {
   tab = open_editor()
-  edit_cell(tab, ".burn b", "2,760", each("lots", "", "27.5", "99999999"))
+  edit_cell(tab, css(".burn b", text: "2,760"), each("lots", "", "27.5", "99999999"))
   tab.press("escape")
   expect tab.is_visible(css(".burn b", text: "2,760")) and tab.is_disabled("Undo")
 }
@@ -111,7 +102,7 @@ test "removing rows narrows the table, down to its last two" {
 test "restoring the original can itself be undone and redone" {
   tab = open_editor()
   expect tab.is_disabled("Restore the original")
-  edit_cell(tab, "[data-figure=seats]", "180", "150")
+  edit_cell(tab, css("[data-figure=seats]", text: "180"), "150")
   tab.click("Restore the original")
   expect tab.texts(css("[data-figure=seats]")) == ["180"]
   tab.click("Undo")
@@ -122,18 +113,18 @@ test "restoring the original can itself be undone and redone" {
 
 test "Undo can't erase what another tab has changed" {
   (first, second) = (open_editor(), open_editor())
-  edit_cell(first, "[data-figure=seats]", "180", "150")
-  edit_cell(second, "[data-figure=bags]", "20", "25")
+  edit_cell(first, css("[data-figure=seats]", text: "180"), "150")
+  edit_cell(second, css("[data-figure=bags]", text: "20"), "25")
   expect first.texts(css("[data-figure=seats], [data-figure=bags]")) == ["150", "25"]
   expect first.is_disabled("Undo") and not second.is_disabled("Undo")
 }
 
 test "a cell that's left open doesn't bring a removed row back over the next one" {
   tab = open_editor()
-  edit_cell(tab, ".runway b", "69,500", "69000.5")
+  edit_cell(tab, css(".runway b", text: "69,500"), "69000.5")
   tab.click("Remove the 40 °C row")
-  if tab.is_visible(css(".grids input")) {
-    tab.type(css(".grids input"), "69000")
+  if tab.is_visible(cell_field) {
+    tab.type(cell_field, "69000")
     tab.press("enter")
   }
 
@@ -144,8 +135,8 @@ test "a cell that's left open doesn't bring a removed row back over the next one
 test "finishing a cell doesn't erase what another tab has done to its row" {
   (first, second) = (open_editor(), open_editor())
   first.double_click(css(".runway b", text: "66,800"))
-  first.type(css(".grids input"), "66000")
-  edit_cell(second, ".runway b", "61,600", "61000")
+  first.type(cell_field, "66000")
+  edit_cell(second, css(".runway b", text: "61,600"), "61000")
   first.press("enter")
   expect second.texts(css(".runway tbody tr"))[5].ends_with(" 61,000 56,000")
 }
@@ -153,19 +144,19 @@ test "finishing a cell doesn't erase what another tab has done to its row" {
 test "a tab that was asleep doesn't erase what was saved meanwhile" {
   tab = open_editor()
   tab.store(:local, "aircraft", json.encode(Sheet { ..sarus, bags: 25 }), is_heard: false)
-  edit_cell(tab, "[data-figure=seats]", "180", "150")
+  edit_cell(tab, css("[data-figure=seats]", text: "180"), "150")
   expect tab.texts(css("[data-figure=seats], [data-figure=bags]")) == ["150", "25"]
 }
 
 test "a figure can be typed or pasted with Indian commas, and is shown in thousands" {
   tab = open_editor()
-  edit_cell(tab, "[data-figure=tanks]", "15,000", "1,00,000")
+  edit_cell(tab, css("[data-figure=tanks]", text: "15,000"), "1,00,000")
   expect tab.texts(css("[data-figure=tanks]")) == ["100,000"]
   tab.click(css("[data-figure=tanks]"))
   tab.paste(css("[role=grid][aria-label='Weights and figures']"), "1,23,456")
   expect tab.texts(css("[data-figure=tanks]")) == ["123,456"]
   for typed in ["1,00,00", "10,0000", "1,0,000", "42,5"] {
-    edit_cell(tab, "[data-figure=tanks]", "123,456", typed)
+    edit_cell(tab, css("[data-figure=tanks]", text: "123,456"), typed)
     expect tab.has_text(css(".grids"), "must be a whole number")
     tab.press("escape")
     expect tab.texts(css("[data-figure=tanks]")) == ["123,456"]
@@ -175,8 +166,8 @@ test "a figure can be typed or pasted with Indian commas, and is shown in thousa
 test "an open Tank capacity shows all of 7,00,000" {
   tab = open_editor()
   tab.double_click(css("[data-figure=tanks]"))
-  tab.type(css(".grids input"), "7,00,000")
-  expect not tab.overflows_horizontally(css(".grids input"))
+  tab.type(cell_field, "7,00,000")
+  expect not tab.overflows_horizontally(cell_field)
 }
 
 test "so does an open cell in every column, at the narrowest width of each layout" {
@@ -188,11 +179,9 @@ test "so does an open cell in every column, at the narrowest width of each layou
   for width in [320, 897, 1089] {
     tab.resize(width, 800)
     for shown in ["15,000", "35", "66,800", "61,600", "56,000", "70,000", "2,760"] {
-      cell = css(".grids b", text: shown)
-      if has_touch { tab.tap(cell) } else { tab.double_click(cell) }
-      tab.type(css(".grids input"), "7,00,000")
-      expect (width, shown, tab.overflows_horizontally(css(".grids input")))
-        == (width, shown, false)
+      if has_touch { tab.tap(cell(shown)) } else { tab.double_click(cell(shown)) }
+      tab.type(cell_field, "7,00,000")
+      expect (width, shown, tab.overflows_horizontally(cell_field)) == (width, shown, false)
       tab.press("escape")
     }
   }
@@ -207,14 +196,14 @@ test "a double click that also finishes the first change opens the cell that it 
   match above {
     :nothing => {}
     :offer => {
-      edit_cell(tab, "[data-figure=seats]", "180", "150")
+      edit_cell(tab, css("[data-figure=seats]", text: "180"), "150")
       tab.click("Restore the original")
     }
     :notice => tab.store(:local, "aircraft", "[1, 2")
   }
 
   tab.double_click(css("[data-figure=tanks]"))
-  tab.type(css(".grids input"), "16000")
+  tab.type(cell_field, "16000")
   tab.double_click(css("[data-figure=empty]"))
-  expect tab.value(css(".grids input")) == "41,000"
+  expect tab.value(cell_field) == "41,000"
 }

@@ -1,8 +1,11 @@
 // The table can change between the moment that the planner sees a row and the moment that she acts
 // on it. These try each thing that she can do against each way in which it can have changed.
 import json
-import test_tabs { BrowserTab, css, open_tab }
+import test_tabs { css }
 import ./sheet { Sheet, sarus }
+import ./test_helpers/entering { cell_field }
+import ./test_helpers/opening { open_editor }
+import ./test_helpers/saves { saved_sheet }
 
 with test_tabs
 
@@ -54,14 +57,6 @@ fn as_she_meant(act: Act, take sheet: Sheet) -> Sheet {
   sheet
 }
 
-fn open_editor() -> BrowserTab {
-  tab = open_tab("/")
-  tab.click("Aircraft table")
-  tab
-}
-
-fn saved(tab: BrowserTab) -> Sheet { json.decode<Sheet>(tab.stored(:local, "aircraft") else "") }
-
 test "a change goes to the row that she saw, or else she's told and nothing changes" {
   set_time_limit(2m)
   act = Act.all[each(0..Act.all.size)]
@@ -73,7 +68,7 @@ test "a change goes to the row that she saw, or else she's told and nothing chan
   cell = css(".{act.grid} b", text: act.cell)
   if act.button is none {
     tab.double_click(cell)
-    tab.type(css(".grids input"), "2500")
+    tab.type(cell_field, "2500")
   } else {
     tab.click(cell)
   }
@@ -82,7 +77,7 @@ test "a change goes to the row that she saw, or else she's told and nothing chan
   if act.button is some(button) { tab.click(button) } else { tab.press("enter") }
 
   is_in_place = meanwhile == :other_rows_edited
-  expect saved(tab) == if is_in_place { as_she_meant(act, theirs) } else { theirs }
+  expect saved_sheet(tab) == if is_in_place { as_she_meant(act, theirs) } else { theirs }
 
   // If her row is seen to go, its open cell goes with it, and there's nothing to refuse.
   if not is_heard or meanwhile != :her_row_gone {
@@ -96,7 +91,7 @@ test "Undo and Redo never go back over a change that their tab didn't hear of" {
   if button == "Redo" { tab.click("Undo") }
   tab.store(:local, "aircraft", json.encode(theirs), is_heard: false)
   tab.click(button)
-  expect saved(tab) == theirs and tab.texts(css("[data-figure=bags]")) == ["25"]
+  expect saved_sheet(tab) == theirs and tab.texts(css("[data-figure=bags]")) == ["25"]
 }
 
 test "changes still add up, and can be undone, while nothing can be saved" {

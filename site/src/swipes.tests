@@ -1,18 +1,11 @@
 // A finger that scrolls the page changes nothing, whatever it starts on.
-import test_tabs { BrowserTab, css, open_blank_tab, open_tab }
+import test_tabs { BrowserTab, css, open_tab }
 import ./test_helpers/on_screen { effect }
+import ./test_helpers/opening { open_phone }
 
 with test_tabs
 
 const heat_slider = "Temperature at Delhi, slider"
-
-fn open_phone() -> BrowserTab {
-  tab = open_blank_tab()
-  tab.add_touch_screen()
-  tab.resize(390, 800)
-  tab.visit("/")
-  tab
-}
 
 // Swipes 200 pixels up from the middle of the target.
 fn swipe(tab: BrowserTab, target: Str) {

@@ -1,9 +1,10 @@
 // Ctrl+Z is the Undo of the part that she's working in, and changes nothing else.
 import test_tabs { BrowserTab, css, open_tab }
-import ./test_helpers/entering { add_line, set_figure, set_share }
+import ./test_helpers/entering { add_line, cell, cell_field, set_figure, set_share }
 import ./test_helpers/on_screen { effect, headings, reasons, sales }
 import ./test_helpers/opening { open_five_days, reload_season }
 import ./test_helpers/sample_days { five_days }
+import ./test_helpers/saves { Part, saved_texts }
 
 with test_tabs
 
@@ -69,9 +70,6 @@ test "the list and the route each take back their own change, whichever was made
   expect (tab.value("Days"), tab.value("Distance")) == ("2026-05-01 40 32 0", "2230")
 }
 
-// Each is named for its key in the browser's storage.
-type Part = route | aircraft | season
-
 // With no part, the keys have nothing to change there.
 table Place   | screen: Str      | selector: Str                    | part: Part? {
   field       | "Route study"    | "[aria-label=Distance]"          | :route
@@ -91,8 +89,6 @@ table Place   | screen: Str      | selector: Str                    | part: Part
   screens     | "Aircraft table" | "[aria-selected=true][role=tab]" | none
 }
 
-fn saved(tab: BrowserTab) -> List<Text?> { Part.all.map(part => tab.stored(:local, part.name)) }
-
 // It gives each part one step to undo.
 fn change_each_part(tab: BrowserTab, figure: Int) {
   set_figure(tab, :bags, "{figure}")
@@ -107,9 +103,9 @@ test "wherever she is, the keys take back and redo the last step of that part al
   change_each_part(tab, 21)
   tab.type("Wind on the way out", "15")
   set_share(tab, "90")
-  earlier = saved(tab)
+  earlier = saved_texts(tab)
   change_each_part(tab, 22)
-  later = saved(tab)
+  later = saved_texts(tab)
 
   (undo, redo) = each(
     ("ctrl+z", "ctrl+shift+z"),
@@ -122,39 +118,41 @@ test "wherever she is, the keys take back and redo the last step of that part al
     if place.part is some(part) { undone[Int(part)] = earlier[Int(part)] }
     tab.click(place.screen)
     tab.press_in(css(place.selector), undo)
-    expect (place, saved(tab)) == (place, undone)
+    expect (place, saved_texts(tab)) == (place, undone)
     tab.press(redo)
-    expect (place, saved(tab)) == (place, later)
+    expect (place, saved_texts(tab)) == (place, later)
   }
 }
 
 test "with the focus nowhere, the keys change nothing" {
   tab = open_five_days()
   change_each_part(tab, 21)
-  before = saved(tab)
+  before = saved_texts(tab)
   for screen in ["Route study", "Aircraft table", "Season"] {
     tab.click(screen)
     tab.click(css("footer", showing: "is invented"))
     for key in ["ctrl+z", "ctrl+z", "ctrl+y"] {
       tab.press(key)
-      expect saved(tab) == before
+      expect saved_texts(tab) == before
     }
   }
 }
 
 test "in an open cell, the keys change only its text, however often they're pressed" {
-  (tab, field) = (open_five_days(), css(".grids input"))
+  tab = open_five_days()
   change_each_part(tab, 21)
-  before = saved(tab)
+  before = saved_texts(tab)
   tab.click("Aircraft table")
-  tab.double_click(css(".grids b", text: each("41,000", "66,800", "2,760")))
-  shown = tab.value(field)
+  tab.double_click(cell(each("41,000", "66,800", "2,760")))
+  shown = tab.value(cell_field)
   tab.press("end")
   tab.press("5")
   for (key, text) in [("ctrl+z", shown), ("ctrl+y", "{shown}5")] {
     for _ in 0..3 {
       tab.press(key)
-      expect tab.value(field) == text and tab.is_focused(field) and saved(tab) == before
+      expect tab.value(cell_field) == text
+        and tab.is_focused(cell_field)
+        and saved_texts(tab) == before
     }
   }
 }

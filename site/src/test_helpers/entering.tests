@@ -2,12 +2,22 @@
 import test_tabs { BrowserTab, css }
 import ../sheet { Figure }
 
-// Leaves the tab on the Aircraft table screen.
+// The field of whichever cell is open in the aircraft table.
+pub const cell_field = css(".grids input")
+
+// The one cell of the aircraft table that shows this text.
+pub fn cell(shown: Str) -> Text { css(".grids b", text: shown) }
+
+pub fn edit_cell(tab: BrowserTab, target: Str, typed: Str) {
+  tab.double_click(target)
+  tab.type(cell_field, typed)
+  tab.press("enter")
+}
+
+// Starts from any screen, and leaves the tab on Aircraft table.
 pub fn set_figure(tab: BrowserTab, figure: Figure, typed: Str) {
   tab.click("Aircraft table")
-  tab.double_click(css("[data-figure={figure.name}]"))
-  tab.type(css(".grids input"), typed)
-  tab.press("enter")
+  edit_cell(tab, css("[data-figure={figure.name}]"), typed)
 }
 
 pub fn add_line(tab: BrowserTab, line: Str) {

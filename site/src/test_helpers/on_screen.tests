@@ -26,6 +26,9 @@ pub fn verdicts(tab: BrowserTab) -> List<Text> { tab.texts(css(".verdict h3")) }
 
 pub fn warnings(tab: BrowserTab) -> List<Text> { tab.texts(css(".no-estimate li")) }
 
+// The notices of saves that couldn't be read, from the top.
+pub fn notices(tab: BrowserTab) -> List<Text> { tab.texts(css(".unread p")) }
+
 // The headings over Season's list.
 pub fn headings(tab: BrowserTab) -> List<Text> { tab.texts(css(".headings li")) }
 
