@@ -3,7 +3,7 @@ import json
 import test_tabs { BrowserTab, css }
 import ./sheet { Sheet, sarus }
 import ./test_helpers/entering { add_line, set_figure, set_share }
-import ./test_helpers/on_screen { has_figures, headings, reasons, sales, seats_out }
+import ./test_helpers/on_screen { has_figures, headings, reasons, sales, seats_out, warnings }
 import ./test_helpers/opening { open_five_days, open_season, open_ten_days, reload_season }
 import ./test_helpers/sample_days { five_days, ten_days }
 
@@ -181,4 +181,22 @@ test "a wrong route or table gives its own warning, and no figures" {
   expect not has_figures(tab)
   tab.store(:local, "aircraft", json.encode(Sheet { ..sarus, reserve_minutes: 0 }))
   expect reasons(tab) == ["“Final reserve” has to be from 30 to 120 min."] and not has_figures(tab)
+}
+
+test "the route's warnings come in its fields' order, and Season leaves out the weather's" {
+  tab = open_five_days()
+  tab.type("Distance", "199")
+  tab.type("Temperature at Delhi", "50.01")
+  tab.type("Elevation of Delhi", "2,001")
+  tab.type("Temperature at Thiruvananthapuram", "32.")
+  due: List<Text> = [
+    "Distance is 199 km, but the table covers 200 to 6,000 km.",
+    "Temperature at Delhi is 50.01 °C, but the table covers 0 to 50 °C.",
+    "Elevation of Delhi is 2,001 m, but the table covers 0 to 2,000 m.",
+    "Temperature at Thiruvananthapuram needs a number, such as 44 or 43.6.",
+  ]
+
+  expect reasons(tab) == [due[0], due[2]]
+  tab.click("Route study")
+  expect warnings(tab) == due
 }

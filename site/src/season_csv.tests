@@ -1,8 +1,8 @@
-import test_tabs { BrowserTab }
+import test_tabs { BrowserTab, css }
 import ./flight { Flight }
 import ./model { at_temperature, to_delhi, worked }
 import ./test_helpers/entering { add_line }
-import ./test_helpers/opening { open_five_days, open_ten_days }
+import ./test_helpers/opening { open_five_days, open_season, open_ten_days }
 
 with test_tabs
 
@@ -55,4 +55,18 @@ test "a direction that can't be flown has empty cells, and says why" {
   back = worked(Flight { ..at_temperature(to_delhi, 33), distance: 4300, tailwind: 80 })
   expect line.starts_with("2026-05-04,42,33,-80,,,tank capacity,{back.passengers},")
   expect line.ends_with(`,"DEL → TRV can't be flown, even empty."`)
+}
+
+test "after Turn round, a day's warnings follow the route, on the page and in one cell" {
+  tab = open_season()
+  tab.paste("Days", "2026-05-07 50.5 -0.25 201")
+  tab.click("Turn round")
+  due: List<Text> = [
+    "Wind on the way out is −201 km/h, but the table covers −200 to 200 km/h.",
+    "Temperature at Thiruvananthapuram is −0.25 °C, but the table covers 0 to 50 °C.",
+    "Temperature at Delhi is 50.5 °C, but the table covers 0 to 50 °C.",
+  ]
+
+  expect tab.texts(css(".why")) == due
+  expect download(tab)[1] == "2026-05-07,50.5,-0.25,201,,,,,,,\"{due.join(" ")}\""
 }

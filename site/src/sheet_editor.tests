@@ -99,6 +99,32 @@ test "removing rows narrows the table, down to its last two" {
     == ["The burn table has to reach from the empty weight to the maximum takeoff weight."]
 }
 
+test "a block that's pasted over two rows is one step of Undo" {
+  tab = open_editor()
+  tab.click(cell("69,500"))
+  tab.paste(css(".runway [role=grid]"), "70000\t65000\n68000\t63000")
+  expect tab.texts(css(".runway tbody tr"))[4..6]
+    == ["40 70,000 65,000 58,400", "45 68,000 63,000 56,000"]
+  expect effect(tab)[0] == "DEL → TRV 165 seats, 22 kg of cargo"
+  tab.click("Undo")
+  expect saved_sheet(tab) == sarus and tab.is_disabled("Undo")
+  expect effect(tab)[0] == "DEL → TRV 155 seats, 7 kg of cargo"
+}
+
+test "each row that's removed from the burn table is a step, and its last two stay" {
+  tab = open_editor()
+  for weight in ["50,000", "60,000", "70,000"] {
+    tab.click(cell(weight))
+    tab.click("Remove the {weight} kg row")
+  }
+
+  expect effect(tab)[0] == "DEL → TRV 150 seats, 57 kg of cargo"
+  expect tab.is_disabled("Remove the 80,000 kg row")
+  tab.click("Undo")
+  expect tab.texts(css(".burn tbody tr")) == ["40,000 1,850", "70,000 2,760", "80,000 3,180"]
+  expect effect(tab)[0] == "DEL → TRV 153 seats, 10 kg of cargo"
+}
+
 test "restoring the original can itself be undone and redone" {
   tab = open_editor()
   expect tab.is_disabled("Restore the original")
