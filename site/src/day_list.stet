@@ -35,15 +35,15 @@ pub view DayList() {
       <div class="row">
         <button
           class="ghost"
-          disabled={not season_desk.can_undo}
-          on.click={season_desk.step_back()}
+          disabled={not season_desk.saved.can_undo}
+          on.click={season_desk.saved.undo()}
         >
           <Icon name={icons.undo_2}/>"Undo"
         </button>
         <button
           class="ghost"
-          disabled={not season_desk.can_redo}
-          on.click={season_desk.step_forward()}
+          disabled={not season_desk.saved.can_redo}
+          on.click={season_desk.saved.redo()}
         >
           <Icon name={icons.redo_2}/>"Redo"
         </button>

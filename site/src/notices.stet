@@ -30,8 +30,8 @@ pub view UnreadNotices() {
       "Your saved route couldn't be read, so this is the starting one."
     </Unread>
   }
-  if season_desk.is_unread {
-    <Unread data-save="season" on.accept={season_desk.accept_empty()}>
+  if season_desk.saved.is_unread {
+    <Unread data-save="season" on.accept={season_desk.saved.accept_default()}>
       "Your saved season couldn't be read, so it's empty."
     </Unread>
   }

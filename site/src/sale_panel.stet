@@ -41,7 +41,7 @@ view ShareField() {
       autocomplete="off"
       value={season_desk.season.share}
       on.input={season_desk.enter_share(value)}
-      on.change={season_desk.end_stroke()}
+      on.change={season_desk.saved.end_stroke()}
       on.keydown={season_desk.press(event)}
     />
     <span>"%"</span>
