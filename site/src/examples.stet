@@ -16,10 +16,10 @@ action open(example: Example) {
 
   (typed, opened) = (copy desk.route, Route.between(example.home, example.away, example.wind))
   if typed == opened { return }
-  desk.change_route(it => it = opened)
+  desk.saved_route.change(it => it = opened)
   if Example.all.any(it => Route.between(it.home, it.away, it.wind) == typed) { return }
   if await toasts.show_with_button("The example replaced your route.", "Bring it back") {
-    desk.change_route(it => it = typed)
+    desk.saved_route.change(it => it = typed)
   }
 }
 

@@ -10,23 +10,23 @@ pub view UnreadNotices() {
   var is_keeping_room = false
 
   task keep_room {
-    restart on desk.is_sheet_unread
+    restart on desk.saved_sheet.is_unread
 
-    if not desk.is_sheet_unread and desk.is_sheet_edited { await sleep(1s) }
-    @is_keeping_room = desk.is_sheet_unread
+    if not desk.saved_sheet.is_unread and desk.is_sheet_edited { await sleep(1s) }
+    @is_keeping_room = desk.saved_sheet.is_unread
   }
 
-  if desk.is_sheet_unread or @is_keeping_room {
+  if desk.saved_sheet.is_unread or @is_keeping_room {
     <Unread
       data-save="aircraft"
-      is_gone={not desk.is_sheet_unread}
-      on.accept={desk.accept_original_sheet()}
+      is_gone={not desk.saved_sheet.is_unread}
+      on.accept={desk.saved_sheet.accept_default()}
     >
       "Your saved aircraft table couldn't be read, so this is the original."
     </Unread>
   }
-  if desk.is_route_unread {
-    <Unread data-save="route" on.accept={desk.accept_starting_route()}>
+  if desk.saved_route.is_unread {
+    <Unread data-save="route" on.accept={desk.saved_route.accept_default()}>
       "Your saved route couldn't be read, so this is the starting one."
     </Unread>
   }

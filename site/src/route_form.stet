@@ -9,7 +9,7 @@ import ./undo_keys
 import ./words
 
 fn press(event: KeyEvent) {
-  undo_keys.press(event, () => desk.undo_route(), () => desk.redo_route())
+  undo_keys.press(event, () => desk.saved_route.undo(), () => desk.saved_route.redo())
 }
 
 pub view RouteForm() {
@@ -31,22 +31,22 @@ pub view RouteForm() {
 
 view Tools() {
   <div class="tools">
-    <button class="ghost small" on.click={desk.change_route(it => it.turn_round())}>
+    <button class="ghost small" on.click={desk.saved_route.change(it => it.turn_round())}>
       <Icon name={icons.arrow_up_down}/>"Turn round"
     </button>
     <button
       class="ghost small"
       aria-label="Undo on the route"
-      disabled={not desk.can_undo_route}
-      on.click={desk.undo_route()}
+      disabled={not desk.saved_route.can_undo}
+      on.click={desk.saved_route.undo()}
     >
       <Icon name={icons.undo_2}/>"Undo"
     </button>
     <button
       class="ghost small"
       aria-label="Redo on the route"
-      disabled={not desk.can_redo_route}
-      on.click={desk.redo_route()}
+      disabled={not desk.saved_route.can_redo}
+      on.click={desk.saved_route.redo()}
     >
       <Icon name={icons.redo_2}/>"Redo"
     </button>
@@ -60,7 +60,7 @@ view StopFields(end: End, label: Str) {
       <select
         aria-label={label}
         value={desk.route.stop(end).airport}
-        on.change={desk.change_route(it => it.choose(end, value))}
+        on.change={desk.saved_route.change(it => it.choose(end, value))}
       >
         for airport in Airport.all {
           is_taken = airport == desk.route.stop(end.other()).airport

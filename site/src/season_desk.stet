@@ -38,7 +38,9 @@ pub fn enter_share(share: Str) { @saved.change_at(:share, it => it.share = share
 pub fn use_for_route() {
   shown = copy @season
   @saved.catch_up()
-  if @season == shown { @saved.change(it => it = it.used_for(desk.route)) }
+  if @season != shown { return }
+  newer = @season.used_for(desk.route)
+  @saved.change(it => it = newer)
 }
 
 // For the keys that are pressed in the list or the share.

@@ -15,7 +15,7 @@ pub view SeasonScreen(on.pick) {
 
   // Another tab may have changed the airports, and then the route is left alone.
   fn pick(airports: Pair, day: Day) {
-    desk.change_route(it => if airports.fits(it) { it = in_weather(it, airports, day) })
+    desk.saved_route.change(it => if airports.fits(it) { it = in_weather(it, airports, day) })
     if airports.fits(desk.route) { on.pick() }
   }
 

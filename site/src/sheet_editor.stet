@@ -23,7 +23,7 @@ fn bring_back() {
 // In an open cell, the keys are for its text.
 fn press(event: KeyEvent) {
   if event.in_text_field { return }
-  undo_keys.press(event, () => desk.undo_sheet(), () => desk.redo_sheet())
+  undo_keys.press(event, () => desk.saved_sheet.undo(), () => desk.saved_sheet.redo())
 }
 
 pub view SheetEditor() {
@@ -39,15 +39,15 @@ pub view SheetEditor() {
       <div class="row">
         <button
           class="ghost"
-          disabled={not desk.sheet_history.can_undo()}
-          on.click={desk.undo_sheet()}
+          disabled={not desk.saved_sheet.can_undo}
+          on.click={desk.saved_sheet.undo()}
         >
           <Icon name={icons.undo_2}/>"Undo"
         </button>
         <button
           class="ghost"
-          disabled={not desk.sheet_history.can_redo()}
-          on.click={desk.redo_sheet()}
+          disabled={not desk.saved_sheet.can_redo}
+          on.click={desk.saved_sheet.redo()}
         >
           <Icon name={icons.redo_2}/>"Redo"
         </button>

@@ -65,14 +65,14 @@ view SheetGrid<T: fields.Fields + Owned + Copy>(
 // A line only knows its row by position, and the rows may have changed since it was drawn or its
 // cell was opened. So these go ahead only if every line that was seen is still the table's.
 fn change_runway(seen: [RunwayLine], change: fn(edit List<RunwayRow>)) {
-  desk.change_sheet(it => {
+  desk.saved_sheet.change(it => {
     is_current = seen.all(line => it.runway.get(line.position) == line.row())
     if is_current { change(edit it.runway) } else { warn_of_stale_row() }
   })
 }
 
 fn change_burn(seen: [BurnLine], change: fn(edit List<Point>)) {
-  desk.change_sheet(it => {
+  desk.saved_sheet.change(it => {
     is_current = seen.all(line => it.burn.get(line.position) == line.row())
     if is_current { change(edit it.burn) } else { warn_of_stale_row() }
   })
@@ -93,7 +93,7 @@ pub view FiguresGrid() {
   live cursor = grid.cursor(
     @table,
     can_edit: (_, field) => field == "value",
-    on.edit: desk.change_sheet(it => {
+    on.edit: desk.saved_sheet.change(it => {
       for change in value { it.set(change.after.figure, change.after.value.number) }
     }),
   )
