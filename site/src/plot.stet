@@ -29,7 +29,7 @@ pub view Plot(leg: Leg, scale: Scale, children: view()) {
   fn move_to(event: PointerEvent) {
     span = span_of(leg.aircraft, :distance)
     tens = (event.x / event.width * F64(scale.across.most) / 10.0).round().to_int() else return
-    desk.try_out(:distance, "{(tens * 10).clamp(span.low, span.high)}")
+    desk.trial.show(:distance, "{(tens * 10).clamp(span.low, span.high)}")
   }
 
   <div class="frame">
@@ -45,10 +45,10 @@ pub view Plot(leg: Leg, scale: Scale, children: view()) {
       on.pointerup={
         if not is_dragging(event) { return }
         @pointer = none
-        desk.keep_trial()
+        desk.trial.keep()
       }
       // A finger that turns out to be scrolling or zooming the page didn't mean to change anything.
-      on.pointercancel={if @pointer.take() is not none { desk.drop_trial() }}
+      on.pointercancel={if @pointer.take() is not none { desk.trial.drop() }}
     >
       for tick in scale.up.ticks() {
         <div class="level" style.top="{scale.y(tick)}%"><span>{number(tick)}</span></div>

@@ -104,12 +104,12 @@ view Slider(field: Field, step: Int) {
   var is_touched = false
 
   fn set(text: Str) {
-    if @is_touched { desk.try_out(field, text) } else { desk.pick(field, text) }
+    if @is_touched { desk.trial.show(field, text) } else { desk.pick(field, text) }
   }
 
   fn end_touch() {
     @is_touched = false
-    desk.drop_trial()
+    desk.trial.drop()
   }
 
   aircraft = desk.aircraft else return
@@ -126,8 +126,8 @@ view Slider(field: Field, step: Int) {
     value={position}
     on.input={set("{value}")}
     on.touchstart={@is_touched = true}
-    on.pointerup={desk.keep_trial()}
-    on.pointercancel={desk.drop_trial()}
+    on.pointerup={desk.trial.keep()}
+    on.pointercancel={desk.trial.drop()}
     on.touchend={end_touch()}
     on.touchcancel={end_touch()}
   />

@@ -7,7 +7,7 @@ import ./sheet_grids { BurnGrid, FiguresGrid, RunwayGrid }
 import ./undo_keys
 
 fn restore() {
-  if desk.restore_sheet() { return }
+  if desk.put_by.restore() { return }
   toasts.show(
     "The browser couldn't keep your table, so nothing was changed. Its storage is full or blocked.",
     kind: :error,
@@ -16,7 +16,7 @@ fn restore() {
 }
 
 fn bring_back() {
-  if desk.bring_back_sheet() { return }
+  if desk.put_by.bring_back() { return }
   toasts.show("The table has changed meanwhile, so it was left alone.", kind: :warning)
 }
 
@@ -57,10 +57,10 @@ pub view SheetEditor() {
       </div>
     </header>
     // The button's room stays when it goes, or the grids would move during a double click.
-    if desk.has_put_by {
+    if desk.put_by.has_table {
       <div class="row put-by">
         "Your earlier table is put by, until the next Restore replaces it."
-        <button class="small" class.gone={not desk.can_bring_back} on.click={bring_back()}>
+        <button class="small" class.gone={not desk.put_by.can_bring_back} on.click={bring_back()}>
           "Bring back my table"
         </button>
       </div>

@@ -13,7 +13,6 @@ with test_tabs
 
 const restore = "Restore the original"
 const bring_back = "Bring back my table"
-const put_by_key = "put_by_aircraft"
 
 test "a table that was restored over can be brought back after a reload" {
   tab = open_editor()
