@@ -1,11 +1,12 @@
 // Where the days are pasted or typed.
-import icons { Icon }
 import extra/code_view
 import widgets/toasts
 import ./days { most_days }
 import ./desk
 import ./invented
 import ./season_desk
+import ./undo_buttons { UndoButtons }
+import ./undo_keys
 import ./weather { Pair }
 import ./words
 
@@ -26,28 +27,17 @@ pub view DayList() {
 
   live airports = season_desk.season.airports else Pair.of(desk.route)
 
-  <section class="panel day-list" tabindex="-1" on.keydown={season_desk.press(event)}>
+  <section
+    class="panel day-list"
+    tabindex="-1"
+    on.keydown={undo_keys.press(event, season_desk.saved)}
+  >
     <header>
       <hgroup>
         <h2>"The days"</h2>
         <p>"Each day's weather takes the place of the route's own temperatures and wind."</p>
       </hgroup>
-      <div class="row">
-        <button
-          class="ghost"
-          disabled={not season_desk.saved.can_undo}
-          on.click={season_desk.saved.undo()}
-        >
-          <Icon name={icons.undo_2}/>"Undo"
-        </button>
-        <button
-          class="ghost"
-          disabled={not season_desk.saved.can_redo}
-          on.click={season_desk.saved.redo()}
-        >
-          <Icon name={icons.redo_2}/>"Redo"
-        </button>
-      </div>
+      <div class="row"><UndoButtons part={season_desk.saved}/></div>
     </header>
     <ol class="headings" id="day-columns">
       <li>"Date"</li>

@@ -20,14 +20,18 @@ live route_slot = storage.slot(route_key, starting_route, on.outside_change: {
   @trial.drop()
   @saved_route.forget()
 })
+
 pub live saved_route =
   saved_part<Route, Place>(@route_slot, route_key, starting_route, on.catch_up: @trial.drop())
+
 pub live trial = finger_trial(on.keep: pick(value.field, value.text))
 
 // Every change to the sheet is a step of its own, so it has no places.
 live sheet_slot = storage.slot(sheet_key, sarus, on.outside_change: @saved_sheet.forget())
+
 pub live saved_sheet =
   saved_part<Sheet, ()>(@sheet_slot, sheet_key, sarus, on.catch_up: @put_by.read_again())
+
 pub live put_by = put_by_table(@saved_sheet)
 
 pub live route = @trial.laid_over(@saved_route.value)

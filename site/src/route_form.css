@@ -4,7 +4,7 @@ section + section { border-top: 1px solid var(--border) }
 label { font-weight: 400 }
 
 .tools { display: flex; grid-column: 1 / -1; padding: 0.25rem 0.5rem; border-bottom: 1px solid var(--border) }
-.tools button { padding-inline: 0.45rem }
+.tools :global(button) { padding-inline: 0.45rem }
 .tools button:first-child { margin-inline-end: auto }
 
 .airport { display: flex; align-items: center; margin-bottom: 0.15rem }

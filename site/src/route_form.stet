@@ -5,15 +5,12 @@ import ./examples { Examples }
 import ./flight { span_of }
 import ./route { End, Field, condition_of }
 import ./study { warning_for }
+import ./undo_buttons { UndoButtons }
 import ./undo_keys
 import ./words
 
-fn press(event: KeyEvent) {
-  undo_keys.press(event, () => desk.saved_route.undo(), () => desk.saved_route.redo())
-}
-
 pub view RouteForm() {
-  <aside aria-label="Route" tabindex="-1" on.keydown={press(event)}>
+  <aside aria-label="Route" tabindex="-1" on.keydown={undo_keys.press(event, desk.saved_route)}>
     <Tools/>
     <StopFields end={:home} label="From"/>
     <StopFields end={:away} label="To"/>
@@ -34,22 +31,7 @@ view Tools() {
     <button class="ghost small" on.click={desk.saved_route.change(it => it.turn_round())}>
       <Icon name={icons.arrow_up_down}/>"Turn round"
     </button>
-    <button
-      class="ghost small"
-      aria-label="Undo on the route"
-      disabled={not desk.saved_route.can_undo}
-      on.click={desk.saved_route.undo()}
-    >
-      <Icon name={icons.undo_2}/>"Undo"
-    </button>
-    <button
-      class="ghost small"
-      aria-label="Redo on the route"
-      disabled={not desk.saved_route.can_redo}
-      on.click={desk.saved_route.redo()}
-    >
-      <Icon name={icons.redo_2}/>"Redo"
-    </button>
+    <UndoButtons part={desk.saved_route} name="the route" is_small={true}/>
   </div>
 }
 

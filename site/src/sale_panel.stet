@@ -9,6 +9,7 @@ import ./route { End }
 import ./sale { Period }
 import ./season { Figures, Obstacle, Outlook, read_share }
 import ./season_desk
+import ./undo_keys
 import ./weather { Pair }
 import ./words { kg, number }
 
@@ -42,7 +43,7 @@ view ShareField() {
       value={season_desk.season.share}
       on.input={season_desk.enter_share(value)}
       on.change={season_desk.saved.end_stroke()}
-      on.keydown={season_desk.press(event)}
+      on.keydown={undo_keys.press(event, season_desk.saved)}
     />
     <span>"%"</span>
   </label>

@@ -4,7 +4,6 @@ import ./desk
 import ./saved_part { saved_part }
 import ./season { Season, no_season }
 import ./typing
-import ./undo_keys
 
 const season_key = "season"
 
@@ -41,9 +40,4 @@ pub fn use_for_route() {
   if @season != shown { return }
   newer = @season.used_for(desk.route)
   @saved.change(it => it = newer)
-}
-
-// For the keys that are pressed in the list or the share.
-pub fn press(event: KeyEvent) {
-  undo_keys.press(event, () => @saved.undo(), () => @saved.redo())
 }

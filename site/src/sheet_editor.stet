@@ -1,9 +1,9 @@
 // The screen where the aircraft's table is edited, with the effect on the route kept in view.
-import icons { Icon }
 import widgets/toasts
 import ./desk
 import ./effect { Effect }
 import ./sheet_grids { BurnGrid, FiguresGrid, RunwayGrid }
+import ./undo_buttons { UndoButtons }
 import ./undo_keys
 
 fn restore() {
@@ -20,15 +20,14 @@ fn bring_back() {
   toasts.show("The table has changed meanwhile, so it was left alone.", kind: :warning)
 }
 
-// In an open cell, the keys are for its text.
-fn press(event: KeyEvent) {
-  if event.in_text_field { return }
-  undo_keys.press(event, () => desk.saved_sheet.undo(), () => desk.saved_sheet.redo())
-}
-
 pub view SheetEditor() {
   <Effect/>
-  <section class="panel" tabindex="-1" on.keydown={press(event)}>
+  <section
+    class="panel"
+    tabindex="-1"
+    // In an open cell, the keys are for its text.
+    on.keydown={if not event.in_text_field { undo_keys.press(event, desk.saved_sheet) }}
+  >
     <header>
       <hgroup>
         <h2 class.original={not desk.is_sheet_edited}>
@@ -37,20 +36,7 @@ pub view SheetEditor() {
         <p>"Double-click or tap a number to change it. You can paste from a spreadsheet too."</p>
       </hgroup>
       <div class="row">
-        <button
-          class="ghost"
-          disabled={not desk.saved_sheet.can_undo}
-          on.click={desk.saved_sheet.undo()}
-        >
-          <Icon name={icons.undo_2}/>"Undo"
-        </button>
-        <button
-          class="ghost"
-          disabled={not desk.saved_sheet.can_redo}
-          on.click={desk.saved_sheet.redo()}
-        >
-          <Icon name={icons.redo_2}/>"Redo"
-        </button>
+        <UndoButtons part={desk.saved_sheet}/>
         <button disabled={not desk.is_sheet_edited} on.click={restore()}>
           "Restore the original"
         </button>
