@@ -6,10 +6,8 @@ import extra/data_table { Column }
 import extra/data_table/grid
 import widgets/toasts
 import ./aircraft { is_in_range }
-import ./curve { Point }
 import ./desk
-import ./sheet { RunwayRow }
-import ./sheet_lines { BurnLine, RunwayLine, burn_lines, figure_lines, runway_lines }
+import ./sheet_lines { RowLine, burn_lines, figure_lines, runway_lines }
 
 fn numbers(field: Str, label: Str, width: data_table.Width? = none) -> Column {
   data_table.column(field, label, sortable: false, width: width, numeric: true)
@@ -62,26 +60,6 @@ view SheetGrid<T: fields.Fields + Owned + Copy>(
   />
 }
 
-// A line only knows its row by position, and the rows may have changed since it was drawn or its
-// cell was opened. So these go ahead only if every line that was seen is still the table's.
-fn change_runway(seen: [RunwayLine], change: fn(edit List<RunwayRow>)) {
-  desk.saved_sheet.change(it => {
-    is_current = seen.all(line => it.runway.get(line.position) == line.row())
-    if is_current { change(edit it.runway) } else { warn_of_stale_row() }
-  })
-}
-
-fn change_burn(seen: [BurnLine], change: fn(edit List<Point>)) {
-  desk.saved_sheet.change(it => {
-    is_current = seen.all(line => it.burn.get(line.position) == line.row())
-    if is_current { change(edit it.burn) } else { warn_of_stale_row() }
-  })
-}
-
-fn warn_of_stale_row() {
-  toasts.show("That row has changed meanwhile, so it was left alone. Try again.", kind: :warning)
-}
-
 pub view FiguresGrid() {
   live columns = [
     data_table.column("figure", "Figure", sortable: false),
@@ -119,55 +97,66 @@ pub view RunwayGrid() {
     numbers("temperature", "°C"), numbers("sea_level", "Sea level"), numbers("at_1000", "1,000 m"),
     numbers("at_2000", "2,000 m"),
   ]
-  live lines = runway_lines(desk.sheet.runway)
-  live table = data_table.table(@lines, line => "{line.position}", @columns, is_paged: false)
-  live cursor = grid.cursor(
-    @table,
-    can_edit: (_, _) => true,
-    on.edit: change_runway(value.map(change => change.before), rows => {
-      for change in value { rows[change.after.position] = change.after.row() }
-    }),
-  )
 
-  <SheetGrid table={@table} cursor={@cursor} label="Runway table" class="runway">
-    view cell(line, field) { <b>{@table.cell_text(line, field)}</b> }
-  </SheetGrid>
-  if @cursor.cell is some(current) and @lines.get(current.line) is some(line) {
-    <RowButtons
-      name="{line.temperature} °C"
-      rows={@lines.size}
-      on.duplicate={change_runway([line], rows => rows.insert(line.position, line.row()))}
-      on.remove={change_runway([line], rows => _ = rows.remove(line.position))}
-    />
-  }
+  <RowsGrid
+    lines={runway_lines(desk.sheet.runway)}
+    columns={@columns}
+    label="Runway table"
+    class="runway"
+  />
 }
 
 pub view BurnGrid() {
   live columns = [numbers("weight", "Weight, kg"), numbers("burn", "Burn, kg an hour")]
-  live lines = burn_lines(desk.sheet.burn)
-  live table = data_table.table(@lines, line => "{line.position}", @columns, is_paged: false)
+
+  <RowsGrid lines={burn_lines(desk.sheet.burn)} columns={@columns} label="Burn table" class="burn"/>
+}
+
+// A grid whose every cell can be changed, and buttons for the row that its cursor is in.
+view RowsGrid<Line: fields.Fields + Owned + Copy + RowLine>(
+  lines: [Line],
+  columns: [Column],
+  label: Str,
+  ...div,
+) {
+  live table = data_table.table(lines, line => "{line.index()}", columns, is_paged: false)
   live cursor = grid.cursor(
     @table,
     can_edit: (_, _) => true,
-    on.edit: change_burn(value.map(change => change.before), rows => {
-      for change in value { rows[change.after.position] = change.after.row() }
+    on.edit: change_rows(value.map(change => change.before), rows => {
+      for change in value { rows[change.after.index()] = change.after.row() }
     }),
   )
 
-  <SheetGrid table={@table} cursor={@cursor} label="Burn table" class="burn">
+  <SheetGrid table={@table} cursor={@cursor} label={label} ...>
     view cell(line, field) { <b>{@table.cell_text(line, field)}</b> }
   </SheetGrid>
-  if @cursor.cell is some(current) and @lines.get(current.line) is some(line) {
+  if @cursor.cell is some(current) and lines.get(current.line) is some(line) {
     <RowButtons
-      name="{line.weight} kg"
-      rows={@lines.size}
-      on.duplicate={change_burn([line], rows => rows.insert(line.position, line.row()))}
-      on.remove={change_burn([line], rows => _ = rows.remove(line.position))}
+      name={line.name()}
+      rows={lines.size}
+      on.duplicate={change_rows([line], rows => rows.insert(line.index(), line.row()))}
+      on.remove={change_rows([line], rows => _ = rows.remove(line.index()))}
     />
   }
 }
 
-// These act on the row that the cursor is in. A new row is a copy, so that the page never makes up
+// A line only knows its row by position, and the rows may have changed since it was drawn or its
+// cell was opened. So this goes ahead only if every line that was seen is still the table's.
+fn change_rows<Line: RowLine>(seen: [Line], change: fn(edit List<Line.Row>)) {
+  desk.saved_sheet.change(sheet => {
+    var rows = Line.rows_of(sheet)
+    is_current = seen.all(line => rows.get(line.index()) == line.row())
+    if is_current { change(edit rows) } else { warn_of_stale_row() }
+    Line.set_rows(edit sheet, rows)
+  })
+}
+
+fn warn_of_stale_row() {
+  toasts.show("That row has changed meanwhile, so it was left alone. Try again.", kind: :warning)
+}
+
+// A new row is a copy, so that the page never makes up
 // figures for conditions that the table didn't cover.
 view RowButtons(name: Str, rows: Int, on.duplicate, on.remove) {
   <div class="row">

@@ -35,6 +35,22 @@ pub FigureLine is fields.Fields
 pub RunwayLine is fields.Fields
 pub BurnLine is fields.Fields
 
+// A line of the runway table or the burn table, whose rows can be copied and removed.
+pub trait RowLine {
+  type Row: Equal + Copy + Owned
+
+  // The row's place in its table, when the line was made.
+  index(self) -> Size uses nothing
+  row(self) -> Self.Row uses nothing
+
+  // What the row's buttons call it.
+  name(self) -> Text uses nothing
+
+  // These read and replace the sheet's table of such rows.
+  rows_of(sheet: Sheet) -> List<Self.Row> uses nothing
+  set_rows(edit sheet: Sheet, take rows: List<Self.Row>) uses nothing
+}
+
 pub fn figure_lines(sheet: Sheet) -> List<FigureLine> {
   Figure.all.map(figure => FigureLine { figure, value: cell(sheet.get(figure)) })
 }
@@ -49,13 +65,21 @@ pub fn runway_lines(rows: [RunwayRow]) -> List<RunwayLine> {
   })
 }
 
-pub fn RunwayLine.row(self) -> RunwayRow {
-  RunwayRow {
-    temperature: @temperature.number,
-    sea_level: @sea_level.number,
-    at_1000: @at_1000.number,
-    at_2000: @at_2000.number,
+pub RunwayLine is RowLine {
+  fn index(self) -> Size { @position }
+
+  fn row(self) -> RunwayRow {
+    RunwayRow {
+      temperature: @temperature.number,
+      sea_level: @sea_level.number,
+      at_1000: @at_1000.number,
+      at_2000: @at_2000.number,
+    }
   }
+
+  fn name(self) -> Text { "{@temperature} °C" }
+  fn rows_of(sheet: Sheet) -> List<RunwayRow> { sheet.runway }
+  fn set_rows(edit sheet: Sheet, take rows: List<RunwayRow>) { sheet.runway = rows }
 }
 
 pub fn burn_lines(rows: [Point]) -> List<BurnLine> {
@@ -66,4 +90,10 @@ pub fn burn_lines(rows: [Point]) -> List<BurnLine> {
   })
 }
 
-pub fn BurnLine.row(self) -> Point { Point { x: @weight.number, y: @burn.number } }
+pub BurnLine is RowLine {
+  fn index(self) -> Size { @position }
+  fn row(self) -> Point { Point { x: @weight.number, y: @burn.number } }
+  fn name(self) -> Text { "{@weight} kg" }
+  fn rows_of(sheet: Sheet) -> List<Point> { sheet.burn }
+  fn set_rows(edit sheet: Sheet, take rows: List<Point>) { sheet.burn = rows }
+}
