@@ -1,20 +1,17 @@
 // The sheet's three tables, as spreadsheet grids.
 import fields
 import icons { Icon }
-import page
 import extra/data_table { Column }
 import extra/data_table/grid
 import widgets/toasts
 import ./aircraft { is_in_range }
 import ./desk
+import ./grid_workarounds { grid_workarounds }
 import ./sheet_lines { RowLine, burn_lines, figure_lines, runway_lines }
 
 fn numbers(field: Str, label: Str, width: data_table.Width? = none) -> Column {
   data_table.column(field, label, sortable: false, width: width, numeric: true)
 }
-
-// The grid's words for a figure that it couldn't read.
-const not_kept = "wasn't kept."
 
 // What the three tables have in common.
 view SheetGrid<T: fields.Fields + Owned + Copy>(
@@ -24,25 +21,7 @@ view SheetGrid<T: fields.Fields + Owned + Copy>(
   cell: view(T, Text),
   ...div,
 ) {
-  fn is_typing() -> Bool { page.exists("{page.id_selector(cursor.editor_id)}:focus") }
-
-  fn click(event: PointerEvent) {
-    // Opening a cell wipes the grid's own message about the one that was left.
-    is_opening = event.touch or event.click_count == 2
-    if is_opening and cursor.news.ends_with(not_kept) { toasts.show(cursor.news, kind: :warning) }
-
-    // A phone has no double click and no keys to type over a cell with, so there one tap is enough.
-    if event.touch and cursor.editing is none { _ = cursor.begin() }
-  }
-
-  // Leaving a cell keeps its figure, so one that's open when the screen goes couldn't be read.
-  task warn_of_open_cell {
-    on_exit(() => {
-      if cursor.editing is some(open) { toasts.show("“{open.text}” {not_kept}", kind: :warning) }
-    })
-
-    await sleep(forever)
-  }
+  live workarounds = grid_workarounds(cursor)
 
   <grid.Grid
     table={table}
@@ -50,12 +29,12 @@ view SheetGrid<T: fields.Fields + Owned + Copy>(
     label={label}
     cell={cell}
     role="presentation"
-    on.click={click(event)}
-    // A tap's mousedown comes after its pointerup, so the grid would go on dragging out a block,
-    // and the next touch would close the open cell without keeping it.
-    on.mouseup={cursor.end_drag()}
-    // The browser may undo the keys of the cell that she's in, though of no other field.
-    on.beforeinput={if is_typing() { event.stop_propagation() }}
+    on.click={
+      @workarounds.warn_before_opening(event)
+      @workarounds.open_on_tap(event)
+    }
+    on.mouseup={@workarounds.end_drag_after_tap()}
+    on.beforeinput={@workarounds.allow_browser_undo(event)}
     ...
   />
 }
