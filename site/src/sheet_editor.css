@@ -1,8 +1,4 @@
-/* The longer heading's room is kept, or it would wrap and move the grids during a double click. */
-.original::after { content: ", with your changes"; visibility: hidden }
-
 .put-by { justify-content: space-between; min-height: 3rem; margin-bottom: 0.75rem; padding: 0.4rem 0.75rem; border: 1px solid var(--border); border-radius: var(--radius) }
-.gone { visibility: hidden }
 
 .grids { display: grid; grid-template-columns: minmax(0, 4fr) minmax(0, 5fr); gap: 0 2.5rem }
 h3 { margin-block: 0.6rem 0.4rem; font-size: 0.95rem; font-weight: 700 }
@@ -21,11 +17,4 @@ h3 { margin-block: 0.6rem 0.4rem; font-size: 0.95rem; font-weight: 700 }
 
 @media (max-width: 24rem) {
   .grids :global(.runway) { margin-inline: -1.15rem }
-}
-
-/* A grid scrolls fully into view when it's first clicked, which would put another row under the
-   second half of a double click. With this margin, it counts as being in view already. */
-.grids :global([role="grid"]:hover) { scroll-margin-block: -100vh }
-@media (hover: none) {
-  .grids :global([role="grid"]) { scroll-margin-block: -100vh }
 }

@@ -2,6 +2,7 @@
 import widgets/toasts
 import ./desk
 import ./effect { Effect }
+import ./keep_still
 import ./sheet_grids { BurnGrid, FiguresGrid, RunwayGrid }
 import ./undo_buttons { UndoButtons }
 import ./undo_keys
@@ -30,8 +31,9 @@ pub view SheetEditor() {
   >
     <header>
       <hgroup>
-        <h2 class.original={not desk.is_sheet_edited}>
-          "The Sarus 180" if desk.is_sheet_edited { ", with your changes" }
+        <h2>
+          "The Sarus 180"
+          <keep_still.Ending text=", with your changes" is_shown={desk.is_sheet_edited}/>
         </h2>
         <p>"Double-click or tap a number to change it. You can paste from a spreadsheet too."</p>
       </hgroup>
@@ -42,16 +44,15 @@ pub view SheetEditor() {
         </button>
       </div>
     </header>
-    // The button's room stays when it goes, or the grids would move during a double click.
     if desk.put_by.has_table {
       <div class="row put-by">
         "Your earlier table is put by, until the next Restore replaces it."
-        <button class="small" class.gone={not desk.put_by.can_bring_back} on.click={bring_back()}>
-          "Bring back my table"
-        </button>
+        <keep_still.Room is_shown={desk.put_by.can_bring_back}>
+          <button class="small" on.click={bring_back()}>"Bring back my table"</button>
+        </keep_still.Room>
       </div>
     }
-    <div class="grids">
+    <keep_still.Grids class="grids">
       <div>
         <h3>"Weights and figures"</h3>
         <FiguresGrid/>
@@ -65,6 +66,6 @@ pub view SheetEditor() {
           "Between two rows, the page reads along a straight line. To add a row, copy one and change it."
         </p>
       </div>
-    </div>
+    </keep_still.Grids>
   </section>
 }
