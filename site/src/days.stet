@@ -1,7 +1,7 @@
 // Reads the planner's list of days, which has one day's weather on each line.
 import time
 import unicode
-import ./route { whole_number }
+import ./numbers { whole_number }
 import ./temperature { Temperature }
 
 pub const most_days = 2000

@@ -2,7 +2,8 @@
 import json { Json }
 import ./aircraft { Aircraft, Fault }
 import ./days { ListFault, read_list }
-import ./route { Field, Route, whole_number }
+import ./numbers { whole_number }
+import ./route { Field, Route }
 import ./sale { Period, Share }
 import ./sale_laws { are_the_months, sums_up }
 import ./sheet { Sheet }

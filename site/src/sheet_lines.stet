@@ -1,7 +1,7 @@
 // The sheet's rows, in the form that a grid shows and edits.
 import fields
 import ./curve { Entry, Point }
-import ./route { whole_number }
+import ./numbers { whole_number }
 import ./sheet { Figure, RunwayRow, Sheet }
 import ./words
 

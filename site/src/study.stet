@@ -3,10 +3,11 @@
 import ./aircraft { Aircraft, Fault }
 import ./airports { Airport }
 import ./flight { Flight, Runway, Span, covers, span_of }
+import ./numbers { whole_number }
 import ./plan { Outcome, plan }
 import ./promises { is_right }
 import ./readings { has_temperature }
-import ./route { End, Field, Route, Stop, condition_of, fields, whole_number }
+import ./route { End, Field, Route, Stop, condition_of, fields }
 import ./sheet { Sheet }
 import ./temperature { Temperature }
 

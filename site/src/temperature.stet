@@ -1,5 +1,5 @@
 // A temperature as a weather record gives it, and the whole degrees that it's planned as.
-import ./route { whole_number }
+import ./numbers { whole_number }
 
 // `places` is how many decimals it was written with. Any Int's worth of degrees can be typed, so
 // the hundredths need a wider number.

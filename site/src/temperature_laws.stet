@@ -1,5 +1,5 @@
 // What's proved about reading a temperature that's written in plain digits. None of this runs.
-import ./route { a_written_number_reads_back, whole_number }
+import ./numbers { a_written_number_reads_back, whole_number }
 import ./temperature { Temperature }
 
 // The digits after a point are a part of a degree, on the same side of zero as the degrees.

@@ -3,8 +3,9 @@ import json { Json }
 import ./aircraft { Aircraft }
 import ./airports { Airport }
 import ./days { Day }
+import ./numbers { a_written_number_reads_back, whole_number }
 import ./plan { Load }
-import ./route { End, Route, Stop, a_written_number_reads_back, whole_number }
+import ./route { End, Route, Stop }
 import ./sale_laws { uses }
 import ./study { Leg, Study, study_for }
 import ./temperature { Temperature }
