@@ -25,7 +25,9 @@ pub fn Pair.fits(self, route: Route) -> Bool {
   Pair.of(route) == self or Pair.of(route) == Pair { first: @second, second: @first }
 }
 
-// The route, with the day's temperatures and wind in place of its own.
+// The route, with the day's temperatures and wind in place of its own. They're written as text, as
+// if she had typed them, so a day goes through the very checks and sums that Route study does, and
+// picking it opens the same route that its answer came from.
 pub fn in_weather(route: Route, pair: Pair, day: Day) -> Route {
   proved require pair.fits(route)
   claim result == Route {
@@ -42,26 +44,25 @@ pub fn in_weather(route: Route, pair: Pair, day: Day) -> Route {
   } else {
     result.home.temperature == day.second.plain()
       and result.away.temperature == day.first.plain()
-      and (not is_readable(day) or result.wind == "{-day.wind}")
+      and (day.wind == Int.min_value() or result.wind == "{-day.wind}")
   }
-
-  proof written_numbers_read_back(day)
 
   is_turned = route.home.airport != pair.first
-  (first, second) = if is_turned { (route.away, route.home) } else { (route.home, route.away) }
-  var changed = Route {
-    home: Stop { ..first, temperature: day.first.plain() },
-    away: Stop { ..second, temperature: day.second.plain() },
-    distance: route.distance,
-    wind: "{day.wind}",
-  }
+  (at_home, at_away) = if is_turned { (day.second, day.first) } else { (day.first, day.second) }
 
-  if is_turned { changed.turn_round() }
-  changed
+  // The lowest Int has no opposite, but it's outside every table whichever way it blows.
+  tailwind = if is_turned and day.wind != Int.min_value() { -day.wind } else { day.wind }
+  Route {
+    home: Stop { ..route.home, temperature: at_home.plain() },
+    away: Stop { ..route.away, temperature: at_away.plain() },
+    distance: route.distance,
+    wind: "{tailwind}",
+  }
 }
 
-// That's as far as it's proved that a number which is written in a field reads back.
-spec fn is_readable(day: Day) -> Bool {
+// It's only proved up to a million that a number which is written in a field reads back. No table
+// covers a day with a larger one.
+spec fn is_small_enough_to_prove(day: Day) -> Bool {
   day.first.hundredths.abs() <= 100_000_000
     and day.second.hundredths.abs() <= 100_000_000
     and day.wind.abs() <= 1_000_000
@@ -69,15 +70,15 @@ spec fn is_readable(day: Day) -> Bool {
 
 proof fn written_numbers_read_back(day: Day) {
   spec against = -day.wind
-  claim if is_readable(day) {
+  claim if is_small_enough_to_prove(day) {
     Temperature.read(day.first.plain()) == day.first
       and Temperature.read(day.second.plain()) == day.second
       and whole_number("{day.wind}") == day.wind
       and whole_number("{against}") == against
   }
 
-  if is_readable(day) {
-    // Each temperature is written once, and the wind again if the route is turned round.
+  if is_small_enough_to_prove(day) {
+    // The wind is written as it is or as its opposite, depending on which way the route goes.
     a_written_temperature_reads_back(day.first)
     a_written_temperature_reads_back(day.second)
     a_written_number_reads_back(day.wind)
@@ -114,7 +115,9 @@ pub fn answer(checked: Aircraft, route: Route, pair: Pair, day: Day) -> Answer {
 pub spec fn has_its_own_weather(answered: Answer, pair: Pair) -> Bool {
   day = answered.day
   every start: End {
-    if is_readable(day) and pair.first != pair.second and answered.leg(start) is some(leg) {
+    if is_small_enough_to_prove(day)
+        and pair.first != pair.second
+        and answered.leg(start) is some(leg) {
       if leg.from == pair.first {
         leg.to == pair.second and leg.temperature == day.first and leg.flight.tailwind == day.wind
       } else {
