@@ -1,4 +1,5 @@
-// Reads a number as people type it, for the route, the days, the share and the sheet's cells.
+// Reads a number as people type it, and writes it back. The route, the days, the share and the
+// sheet's cells all go by this.
 
 // Commas have to be all in thousands or all Indian, since "42,5" isn't meant as 425.
 pub fn whole_number(typed: Str) -> Int? {
@@ -25,4 +26,25 @@ fn with_indian_commas(number: Int) -> Text {
 pub proof fn a_written_number_reads_back(number: Int) {
   require number.abs() <= 1_000_000
   claim whole_number("{number}") == number
+}
+
+// A number of any unit, with the `places` decimals that it was typed with. It's how a whole number
+// and a temperature are both held against the table's range, and shown in a warning.
+pub data Amount { hundredths: i128, places: Int }
+
+pub fn Amount.whole(number: Int) -> Amount { Amount { hundredths: 100 * i128(number), places: 0 } }
+
+// With its decimals, and no commas.
+pub fn Amount.plain(self) -> Text { @written(units => "{units}") }
+
+pub fn Amount.with_commas(self) -> Text { @written(units => units.with_commas()) }
+
+fn Amount.written(self, write: fn(Int) -> Text) -> Text {
+  before = if -100 < @hundredths < 0 { "-0" } else { write(Int(@hundredths / 100)) }
+  fraction = Int(@hundredths % 100).abs()
+  match @places {
+    0 => before
+    1 => "{before}.{fraction / 10}"
+    else => "{before}.{fraction.zero_pad(2)}"
+  }
 }

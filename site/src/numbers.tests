@@ -41,3 +41,9 @@ test "anything else isn't guessed at" {
     each("", "-", "42.5", "42,5", "2,24", "4 4", "1e3", "hot", "99999999999999999999")
   ) is none
 }
+
+test "a whole amount of any size is written as its number is" (drawn: Int) {
+  for number in [drawn, Int.min_value(), Int.max_value()] {
+    expect Amount.whole(number).with_commas() == number.with_commas()
+  }
+}

@@ -3,7 +3,7 @@
 import json { Json }
 import ./airports { Airport }
 import ./flight { Condition }
-import ./numbers { whole_number }
+import ./numbers { Amount, whole_number }
 import ./temperature { Temperature }
 
 // The flight out leaves from home, and the flight back leaves from away.
@@ -81,6 +81,21 @@ pub fn Route.temperature(self, end: End) -> Temperature? {
 // The whole number that a field is planned as.
 pub fn Route.number(self, field: Field) -> Int? {
   if field is :temperature(end) { @temperature(end)?.planned() } else { whole_number(@text(field)) }
+}
+
+// A field's figure as it was typed, before any rounding.
+pub fn Route.amount(self, field: Field) -> Amount? {
+  claim (result is none) == (@number(field) is none)
+  claim if result is some(amount) {
+    if field is :temperature(end) {
+      @temperature(end)?.hundredths == amount.hundredths and @temperature(end)?.places == amount.places
+    } else {
+      @number(field) is some(whole) and amount.hundredths == 100 * whole and amount.places == 0
+    }
+  }
+
+  if field is :temperature(end) { return @temperature(end)?.amount() }
+  Amount.whole(try whole_number(@text(field)))
 }
 
 // A new airport brings its own figures and distance. The one at the other end can't be chosen.

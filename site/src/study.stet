@@ -3,7 +3,7 @@
 import ./aircraft { Aircraft, Fault }
 import ./airports { Airport }
 import ./flight { Flight, Runway, Span, covers, span_of }
-import ./numbers { whole_number }
+import ./numbers { Amount, whole_number }
 import ./plan { Outcome, plan }
 import ./promises { is_right }
 import ./readings { has_temperature }
@@ -30,10 +30,7 @@ pub type Leg {
 
 pub fn Leg.name(self) -> Text { "{@from.code} → {@to.code}" }
 
-pub type Warning =
-  | unreadable(Field)
-  | outside(Field, value: Int, covered: Span)
-  | too_hot_or_cold(End, value: Temperature, covered: Span)
+pub type Warning = unreadable(Field) | outside(Field, value: Amount, covered: Span)
 
 pub type Study =
   | estimated(out: Leg, back: Leg)
@@ -117,7 +114,6 @@ spec fn joins(leg: Leg, from: Stop, to: Stop) -> Bool {
 spec fn field_of(warning: Warning) -> Field {
   match warning {
     :unreadable(field) | :outside(field, _, _) => field
-    :too_hot_or_cold(end, _, _) => :temperature(end)
   }
 }
 
@@ -125,12 +121,8 @@ spec fn field_of(warning: Warning) -> Field {
 spec fn is_due(warning: Warning, checked: Aircraft, route: Route) -> Bool {
   match warning {
     :unreadable(field) => route.number(field) is none
-    :outside(field, value, covered) => field is not :temperature(_)
-      and route.number(field) == value
+    :outside(field, value, covered) => route.amount(field) == value
       and covered == span_of(checked, condition_of(field))
-      and not (covered.low <= value <= covered.high)
-    :too_hot_or_cold(end, value, covered) => route.temperature(end) == value
-      and covered == span_of(checked, :temperature)
       and not (100 * covered.low <= value.hundredths <= 100 * covered.high)
   }
 }
@@ -162,17 +154,11 @@ pub fn warning_for(checked: Aircraft, route: Route, field: Field) -> Warning? {
     field_of(warning) == field and is_due(warning, checked, route)
   }
 
-  covered = span_of(checked, condition_of(field))
-
   // This goes by the typed figure, since −0.4 is below a table that starts at the 0 it rounds to.
-  if field is :temperature(end) {
-    typed = route.temperature(end) else return :unreadable(field)
-    is_inside = 100 * covered.low <= typed.hundredths <= 100 * covered.high
-    return if is_inside { none } else { :too_hot_or_cold(end, typed, covered) }
-  }
-
-  value = route.number(field) else return :unreadable(field)
-  if covered.has(value) { none } else { :outside(field, value, covered) }
+  typed = route.amount(field) else return :unreadable(field)
+  covered = span_of(checked, condition_of(field))
+  is_inside = 100 * covered.low <= typed.hundredths <= 100 * covered.high
+  if is_inside { none } else { :outside(field, typed, covered) }
 }
 
 fn number(route: Route, field: Field) -> Int {

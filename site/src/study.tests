@@ -18,7 +18,7 @@ test "every field that's wrong gets a warning, and neither direction is estimate
   route.away.temperature = "51"
   expect study(sarus, route) == :not_covered([
     :unreadable(:wind),
-    :too_hot_or_cold(:away, Temperature.whole(51), Span { low: 0, high: 50 }),
+    :outside(:temperature(:away), Amount.whole(51), Span { low: 0, high: 50 }),
   ])
 }
 
@@ -35,7 +35,7 @@ test "it's the typed temperature that has to be inside the table, at either end 
 
   for typed in ["-10.01", "-10.99", "50.01", "50.4"] {
     route.stop(end).temperature = typed
-    expect study(sheet, route) is :not_covered([:too_hot_or_cold(_, _, _)])
+    expect study(sheet, route) is :not_covered([:outside(:temperature(_), _, _)])
   }
 }
 

@@ -1,5 +1,5 @@
 // A temperature as a weather record gives it, and the whole degrees that it's planned as.
-import ./numbers { whole_number }
+import ./numbers { Amount, whole_number }
 
 // `places` is how many decimals it was written with. Any Int's worth of degrees can be typed, so
 // the hundredths need a wider number.
@@ -41,17 +41,6 @@ pub fn Temperature.planned(self) -> Int {
 
 pub fn Temperature.is_whole(self) -> Bool { @hundredths % 100 == 0 }
 
-// With the decimals that it was written with, and no commas.
-pub fn Temperature.plain(self) -> Text { @written(degrees => "{degrees}") }
+pub fn Temperature.amount(self) -> Amount { Amount { hundredths: @hundredths, places: @places } }
 
-pub fn Temperature.with_commas(self) -> Text { @written(degrees => degrees.with_commas()) }
-
-fn Temperature.written(self, write: fn(Int) -> Text) -> Text {
-  before = if -100 < @hundredths < 0 { "-0" } else { write(Int(@hundredths / 100)) }
-  fraction = Int(@hundredths % 100).abs()
-  match @places {
-    0 => before
-    1 => "{before}.{fraction / 10}"
-    else => "{before}.{fraction.zero_pad(2)}"
-  }
-}
+pub fn Temperature.plain(self) -> Text { @amount().plain() }

@@ -12,7 +12,7 @@ test "its degrees are read as any whole number is, and it keeps its decimals" {
   expect [" 43.6 ", "+43.60", "043.05", "32.0", "−0.4", "-0.0", "1,00,000.5"].map(
     typed => heat(typed).plain()
   ) == ["43.6", "43.60", "43.05", "32.0", "-0.4", "0.0", "100000.5"]
-  expect heat("-1234.50").with_commas() == "-1,234.50"
+  expect heat("-1234.50").amount().with_commas() == "-1,234.50"
 }
 
 test "anything else isn't guessed at" {

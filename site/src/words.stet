@@ -1,7 +1,8 @@
 // How the page words its figures and its warnings.
 import ./aircraft { Fault, Rule, coldest, hottest, thirstiest }
 import ./days { ListFault, Slip, most_days }
-import ./flight { Condition, Span }
+import ./flight { Condition }
+import ./numbers { Amount }
 import ./route { Field, Route, condition_of }
 import ./sheet { heaviest }
 import ./study { Warning }
@@ -11,9 +12,9 @@ pub fn number(value: Int) -> Text { value.with_commas().replace("-", "−") }
 
 pub fn kg(weight: Int) -> Text { "{number(weight)} kg" }
 
-pub fn celsius(temperature: Temperature) -> Text {
-  "{temperature.with_commas().replace("-", "−")} °C"
-}
+fn amount(value: Amount) -> Text { value.with_commas().replace("-", "−") }
+
+pub fn celsius(temperature: Temperature) -> Text { "{amount(temperature.amount())} °C" }
 
 pub fn duration(seconds: Int) -> Text {
   minutes = (seconds + 30) / 60
@@ -50,16 +51,12 @@ pub fn warning(route: Route, found: Warning) -> Text {
       needed = if field is :temperature(_) { temperature_form } else { "a whole number" }
       "{field_name(route, field)} needs {needed}."
     }
-    :outside(field, value, covered) =>
-      outside(route, field, "{number(value)} {unit(condition_of(field))}", covered)
-    :too_hot_or_cold(end, value, covered) =>
-      outside(route, :temperature(end), celsius(value), covered)
+    :outside(field, value, covered) => {
+      measure = unit(condition_of(field))
+      span = "{number(covered.low)} to {number(covered.high)} {measure}"
+      "{field_name(route, field)} is {amount(value)} {measure}, but the table covers {span}."
+    }
   }
-}
-
-fn outside(route: Route, field: Field, value: Str, covered: Span) -> Text {
-  span = "{number(covered.low)} to {number(covered.high)} {unit(condition_of(field))}"
-  "{field_name(route, field)} is {value}, but the table covers {span}."
 }
 
 pub fn fault(found: Fault) -> Text {
