@@ -77,16 +77,10 @@ view Page() {
 }
 
 view Findings() {
-  match desk.findings {
-    :estimated(out, back) => <Estimate out={out} back={back}/>
-    :not_covered(warnings) => <NoEstimate
-      reasons={warnings.map(it => words.warning(desk.route, it))}
-    >
-      "The page only answers for conditions that are in the aircraft's table."
-    </NoEstimate>
-    :faulty_sheet(faults) => <NoEstimate reasons={faults.map(words.fault)}>
-      "The aircraft's table needs correcting first."
-    </NoEstimate>
+  if desk.findings is :estimated(out, back) {
+    <Estimate out={out} back={back}/>
+  } else {
+    <NoEstimate/>
   }
 }
 
@@ -99,13 +93,19 @@ view Estimate(out: Leg, back: Leg) {
   <Method/>
 }
 
-view NoEstimate(reasons: [Text], children: view()) {
+view NoEstimate() {
   <section class="panel no-estimate" role="alert">
     <Icon name={icons.triangle_alert}/>
     <h2>"No estimate"</h2>
-    <p>children()</p>
+    <p>
+      if desk.findings is :faulty_sheet(_) {
+        "The aircraft's table needs correcting first."
+      } else {
+        "The page only answers for conditions that are in the aircraft's table."
+      }
+    </p>
     <ul>
-      for reason in reasons { <li>{reason}</li> }
+      for reason in words.reasons(desk.route, desk.findings) { <li>{reason}</li> }
     </ul>
     <button on.click={@screen = :aircraft}>"Open the aircraft table"</button>
   </section>

@@ -61,6 +61,7 @@ test "a temperature outside the table gives a warning and no estimate, until it'
   tab = open_tab("/")
   tab.type("Temperature at Delhi", "51")
   expect warnings(tab) == ["Temperature at Delhi is 51 °C, but the table covers 0 to 50 °C."]
+  expect tab.is_visible("The page only answers for conditions that are in the aircraft's table.")
   expect tab.count(css(".results > *")) == 1 and seats(tab) == []
   expect tab.attribute("Temperature at Delhi", "aria-invalid") == "true"
   tab.type("Temperature at Delhi", "50")

@@ -107,8 +107,10 @@ view DayLoad(answer: Answer, start: End) {
       none => {
         <p class="stuck">"No estimate"</p>
         // The warnings are the same both ways, so they're given once.
-        if start == :home and answer.findings is :not_covered(warnings) {
-          for i, it in warnings key i { <small class="why">{words.warning(desk.route, it)}</small> }
+        if start == :home {
+          for i, reason in words.reasons(desk.route, answer.findings) key i {
+            <small class="why">{reason}</small>
+          }
         }
       }
     }

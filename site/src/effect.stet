@@ -5,17 +5,13 @@ import ./verdict
 import ./words
 
 pub view Effect() {
-  <div class="panel effect" role="status"><Lines/></div>
-}
-
-view Lines() {
-  match desk.findings {
-    :estimated(out, back) => <div class="legs"><Summary leg={out}/><Summary leg={back}/></div>
-    :not_covered(warnings) => <Problems
-      reasons={warnings.map(it => words.warning(desk.route, it))}
-    />
-    :faulty_sheet(faults) => <Problems reasons={faults.map(words.fault)}/>
-  }
+  <div class="panel effect" role="status">
+    if desk.findings is :estimated(out, back) {
+      <div class="legs"><Summary leg={out}/><Summary leg={back}/></div>
+    } else {
+      <Problems reasons={words.reasons(desk.route, desk.findings)}/>
+    }
+  </div>
 }
 
 view Summary(leg: Leg) {

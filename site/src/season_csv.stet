@@ -33,7 +33,7 @@ pub fn text(figures: Figures, route: Route) -> Text {
 fn row(answer: Answer, route: Route) -> List<Text> {
   day = answer.day
   var cells: List<Text> = ["{day.date}", day.first.plain(), day.second.plain(), "{day.wind}"]
-  var warnings = List<Text>()
+  var warnings = words.reasons(route, answer.findings)
   for start in End.all {
     match answer.leg(start)?.outcome {
       some(:flies(made)) =>
@@ -46,6 +46,5 @@ fn row(answer: Answer, route: Route) -> List<Text> {
     }
   }
 
-  if answer.findings is :not_covered(found) { warnings = found.map(it => words.warning(route, it)) }
   cells + [warnings.join(" ")]
 }

@@ -62,6 +62,7 @@ test "a table that makes no sense gives no estimate, on either screen" {
   expect notes(tab) == ["“Final reserve” has to be from 30 to 120 min."] and effect(tab) == []
   tab.click("Route study")
   expect warnings(tab) == ["“Final reserve” has to be from 30 to 120 min."] and seats(tab) == []
+  expect tab.is_visible("The aircraft's table needs correcting first.")
   tab.click("Open the aircraft table")
   tab.click("Undo")
   expect notes(tab) == ["Limited by takeoff weight", "Limited by zero-fuel weight"]

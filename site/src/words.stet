@@ -5,7 +5,7 @@ import ./flight { Condition }
 import ./numbers { Amount }
 import ./route { Field, Route, condition_of }
 import ./sheet { heaviest }
-import ./study { Warning }
+import ./study { Study, Warning }
 import ./temperature { Temperature }
 
 pub fn number(value: Int) -> Text { value.with_commas().replace("-", "−") }
@@ -44,6 +44,15 @@ pub fn field_name(route: Route, field: Field) -> Text {
 }
 
 const temperature_form = "a number, such as 44 or 43.6"
+
+// Why a study has no estimate. There are no reasons if it has one.
+pub fn reasons(route: Route, findings: Study) -> List<Text> {
+  match findings {
+    :estimated(_, _) => []
+    :not_covered(warnings) => warnings.map(it => warning(route, it))
+    :faulty_sheet(faults) => faults.map(fault)
+  }
+}
 
 pub fn warning(route: Route, found: Warning) -> Text {
   match found {
