@@ -44,8 +44,9 @@ test "the fuel agrees with Breguet's range equation" {
   aircraft = sarus_with(it => it.burn = [Point { x: 1000, y: 40 }, Point { x: 90_000, y: 3600 }])
   exact = 50_000.0 * ((0.04 * F64(minutes) / 60.0).exp() - 1.0)
 
-  // The rate and the fuel are rounded up, so it's never short, and is at most 1 kg over for each
-  // half hour.
-  half_hours = F64(minutes.ceil_div(30))
-  expect 0.0 <= F64(for_spell(aircraft, 50_000, minutes * 60)) - exact <= half_hours
+  // Rounding only ever adds fuel. The rate is rounded up, which adds about 1 kg an hour at worst,
+  // and carrying that takes a little more. Then the last kilogram counts whole. For these spells,
+  // all that is within 2 kg an hour, rounded up.
+  allowed = F64((2 * minutes).ceil_div(60))
+  expect 0.0 <= F64(for_spell(aircraft, 50_000, minutes * 60)) - exact <= allowed
 }

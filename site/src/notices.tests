@@ -35,7 +35,7 @@ fn open_with_both_damaged(has_touch: Bool = false) -> BrowserTab {
   tab
 }
 
-test "a damaged table has a notice on both screens, until she carries on" {
+test "a damaged table has a notice on all three screens, until she carries on" {
   tab = open_tab("/")
   expect notices(tab) == []
   set_figure(tab, :bags, "25")
@@ -43,8 +43,11 @@ test "a damaged table has a notice on both screens, until she carries on" {
   tab.store(:local, "aircraft", saved[..saved.size - 9])
   tab.reload()
   expect seats_out(tab) == "155" and notices(tab) == [table_notice]
-  tab.click("Aircraft table")
-  expect notices(tab) == [table_notice]
+  for screen in ["Season", "Aircraft table"] {
+    tab.click(screen)
+    expect notices(tab) == [table_notice]
+  }
+
   tab.type("Wind on the way out", "-30")
   tab.reload()
   expect notices(tab) == [table_notice]

@@ -6,11 +6,13 @@ import ./test_helpers/opening { open_phone }
 
 with test_tabs
 
-test "both screens fit a phone" {
+test "all three screens fit a phone" {
   tab = open_phone(width: 360, height: 740)
   expect not tab.overflows_horizontally(css("html"))
-  tab.tap("Aircraft table")
-  expect not tab.overflows_horizontally(css("html"))
+  for screen in ["Aircraft table", "Season"] {
+    tab.tap(screen)
+    expect not tab.overflows_horizontally(css("html"))
+  }
 }
 
 test "all three tabs show whole on the smallest phone" {

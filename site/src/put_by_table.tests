@@ -86,7 +86,7 @@ test "any table comes back exactly, in another tab, whatever its faults" {
   expect saved_sheet(other) == hers
 }
 
-// The ticket's rules, for a table whose bags are all that's changed.
+// A model of Restore, Bring back and Undo, for a table whose bags are all that's changed.
 data Model {
   bags: Entry = 20,
   put_by: Entry? = none,

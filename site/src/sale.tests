@@ -21,7 +21,7 @@ fn sells(passengers: Int, cargo: Int, short_days: Int = 0, left_behind: Int = 0)
   Sale { load: Load { passengers, cargo }, short_days, left_behind }
 }
 
-test "the ticket's ten days, by month with the years together, and in all" {
+test "ten days sell by month with the years together, and in all" {
   answers = answered(ten_days)
   expect by_month(answers, 85) == [
     Period { month: 5, days: 6, without_estimate: 0, out: sells(144, 74), back: sells(180, 2900) },
@@ -53,8 +53,8 @@ test "a day that can't be flown is short, even when no seats are sold" {
   expect sale(answers, :home, 50) == sells(0, 10, short_days: 1)
 }
 
-// The slow model, from the ticket's words. It weighs each load against each day's limits, and never
-// looks at a day's own load.
+// A slow model of README.md's rule for what to sell. It weighs each load against each day's limits,
+// and never looks at a day's own load.
 fn fits(answer: Answer, start: End, passengers: Int, cargo: Int) -> Bool {
   leg = answer.leg(start) else return false
   (checked, flight) = (leg.aircraft, leg.flight)

@@ -129,14 +129,14 @@ view ToSell(period: Period, start: End) {
         <b class="freight">{kg(sale.load.cargo)}</b>
         " of cargo"
       </p>
-      <small>{shortfall(sale.short_days, sale.left_behind)}</small>
+      <small>{short_days_sentence(sale.short_days, sale.left_behind)}</small>
     } else {
       <p class="too-few">"Too few days can be flown"</p>
     }
   </div>
 }
 
-fn shortfall(days: Int, left_behind: Int) -> Text {
+fn short_days_sentence(days: Int, left_behind: Int) -> Text {
   if days == 0 { return "No short day" }
   "{days.with_noun("short day leaves", "short days leave")} {number(left_behind)} behind"
 }

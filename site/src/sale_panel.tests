@@ -1,4 +1,4 @@
-// The ticket's cases, as far as they're about what to sell.
+// What Season says to sell, or why it has no figures.
 import json
 import test_tabs { BrowserTab, css }
 import ./sheet { Sheet, sarus }

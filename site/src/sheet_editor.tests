@@ -56,7 +56,7 @@ test "each column shows, and changes, its own part of the table" {
     == ["Each row of the burn table has to be heavier than the last, and burn no less."]
 }
 
-test "a table that makes no sense gives no estimate, on either screen" {
+test "a table that makes no sense gives no estimate, here or in Route study" {
   tab = open_editor()
   edit_cell(tab, css("[data-figure=reserve_minutes]", text: "30"), "0")
   expect notes(tab) == ["“Final reserve” has to be from 30 to 120 min."] and effect(tab) == []
