@@ -15,6 +15,7 @@ pub helper saved_part<T: Json + Copy + Owned + Equal, Place: Copy + Owned + Equa
   slot: storage.slot<T>,
   key: Str,
   default: T,
+  has_strokes: Bool = true,
   on.catch_up,
 ) {
   var stroke: Stroke<T, Place>? = none
@@ -65,8 +66,8 @@ pub helper saved_part<T: Json + Copy + Owned + Equal, Place: Copy + Owned + Equa
   }
 
   pub fn redo() {
-    // A key can ask for this while the button is disabled, and mustn't end the stroke then.
-    if not @can_redo { return }
+    // A key can ask for this while the button is disabled, and mustn't end a stroke then.
+    if has_strokes and not @can_redo { return }
     var later = start_step()
     if @history.redo(edit later) { save(later) }
   }

@@ -94,6 +94,13 @@ test "Undo and Redo never go back over a change that their tab didn't hear of" {
   expect saved_sheet(tab) == theirs and tab.texts(css("[data-figure=bags]")) == ["25"]
 }
 
+test "with nothing to redo, Redo's keys still take up a table that their tab didn't hear of" {
+  (tab, theirs) = (open_editor(), changed_by(:other_rows_edited))
+  tab.store(:local, "aircraft", json.encode(theirs), is_heard: false)
+  tab.press_in(css(".burn table"), "ctrl+y")
+  expect saved_sheet(tab) == theirs and tab.texts(css("[data-figure=bags]")) == ["25"]
+}
+
 test "changes still add up, and can be undone, while nothing can be saved" {
   tab = open_editor()
   tab.click("Remove the 0 °C row")
