@@ -1,5 +1,5 @@
 .room { display: contents }
-.empty { visibility: hidden }
+.unseen { visibility: hidden }
 .ending::after { content: attr(data-text); visibility: hidden }
 
 /* With this margin, a grid that's being pressed counts as being in view already. */

@@ -6,12 +6,16 @@ import markup
 
 // Its children take up their room whether or not they're shown.
 pub view Room(is_shown: Bool, children: view()) {
-  <div class="room" class.empty={not is_shown}>children()</div>
+  <div class="room" class.unseen={not is_shown}>children()</div>
 }
 
 // The same for the last words of a line, which might make it wrap.
 pub view Ending(text: Str, is_shown: Bool) {
-  if is_shown { {text} } else { <span class="ending" data-text={markup.attribute_text(text)}></span> }
+  if is_shown {
+    {text}
+  } else {
+    <span class="ending" data-text={markup.attribute_text(text)}></span>
+  }
 }
 
 // For what's too large to leave a gap for good. If it goes while `lingers` is true, it keeps its
@@ -31,6 +35,4 @@ pub view RoomForAMoment(is_shown: Bool, lingers: Bool, children: view()) {
 
 // A grid would also move itself, by scrolling fully into view when it's first clicked. Those in
 // here don't.
-pub view Grids(children: view(), ...div) {
-  <div class="unscrolled" ...>children()</div>
-}
+pub view Grids(children: view(), ...div) {<div class="unscrolled" ...>children()</div>}

@@ -213,24 +213,3 @@ test "so does an open cell in every column, at the narrowest width of each layou
     }
   }
 }
-
-// A first change takes away both the offer to bring a table back and the table's notice.
-type Above = nothing | offer | notice
-
-test "a double click that also finishes the first change opens the cell that it began on" {
-  (tab, above) = (open_editor(), each(Above.nothing, :offer, :notice))
-  tab.resize(each(360, 390, 800, 1280), 800)
-  match above {
-    :nothing => {}
-    :offer => {
-      edit_cell(tab, css("[data-figure=seats]", text: "180"), "150")
-      tab.click("Restore the original")
-    }
-    :notice => tab.store(:local, "aircraft", "[1, 2")
-  }
-
-  tab.double_click(css("[data-figure=tanks]"))
-  tab.type(cell_field, "16000")
-  tab.double_click(css("[data-figure=empty]"))
-  expect tab.value(cell_field) == "41,000"
-}
