@@ -29,8 +29,13 @@ pub live trial = finger_trial(on.keep: pick(value.field, value.text))
 // Every change to the sheet is a step of its own, so it has no strokes or places.
 live sheet_slot = storage.slot(sheet_key, sarus, on.outside_change: @saved_sheet.forget())
 
-pub live saved_sheet =
-  saved_part<Sheet, ()>(@sheet_slot, sheet_key, sarus, has_strokes: false, on.catch_up: @put_by.read_again())
+pub live saved_sheet = saved_part<Sheet, ()>(
+  @sheet_slot,
+  sheet_key,
+  sarus,
+  has_strokes: false,
+  on.catch_up: @put_by.read_again(),
+)
 
 pub live put_by = put_by_table(@saved_sheet)
 

@@ -88,7 +88,8 @@ pub fn Route.amount(self, field: Field) -> Amount? {
   claim (result is none) == (@number(field) is none)
   claim if result is some(amount) {
     if field is :temperature(end) {
-      @temperature(end)?.hundredths == amount.hundredths and @temperature(end)?.places == amount.places
+      @temperature(end)?.hundredths == amount.hundredths
+        and @temperature(end)?.places == amount.places
     } else {
       @number(field) is some(whole) and amount.hundredths == 100 * whole and amount.places == 0
     }

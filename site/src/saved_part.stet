@@ -10,6 +10,7 @@ data Stroke<T, Place> { place: Place, before: T }
 
 // The owner makes the slot, since `stet accept` only records a key that's given as a constant. It
 // passes the same key and default here, and calls `forget` when the slot has an outside change.
+// A part has strokes if it uses `change_at`, and its `Place` says which changes may be one step.
 // `on.catch_up` is for whatever else the owner has to settle before each change.
 pub helper saved_part<T: Json + Copy + Owned + Equal, Place: Copy + Owned + Equal>(
   slot: storage.slot<T>,

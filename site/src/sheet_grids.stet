@@ -135,8 +135,8 @@ fn warn_of_stale_row() {
   toasts.show("That row has changed meanwhile, so it was left alone. Try again.", kind: :warning)
 }
 
-// A new row is a copy, so that the page never makes up
-// figures for conditions that the table didn't cover.
+// A new row is a copy, so that the page never makes up figures for conditions that the table didn't
+// cover.
 view RowButtons(name: Str, rows: Int, on.duplicate, on.remove) {
   <div class="row">
     <button class="ghost small" on.click={on.duplicate()}>
